@@ -1,0 +1,21 @@
+# Notes
+
+## Open questions about the spec
+- **Is an item that one draw lists twice "seen again"?** Here it isn't: an item is seen at most once
+  in a draw. Otherwise a crawler whose pages print each link twice would have nothing seen once, and
+  would be told to stop while every page was still new.
+- **What is a yield measured in?** Here it's new items for each unit of cost, and so is the cutoff.
+  So of two sources with the same chance of novelty, the cheaper one comes first.
+- **May a draw be free?** Here it's refused. A free source would have an infinite optimistic yield,
+  so it would be chosen forever, even if it never produced anything.
+
+## Rules that must always hold
+1. Each distinct item is credited as a discovery exactly once, to the source that produced it first.
+2. An item that's seen again, from any source, stops counting as seen once.
+3. I'm told to stop only when every source has had its minimum draws and its optimistic yield is
+   below the cutoff. Once that's so, I am told.
+4. My next draw goes to a source that's short of its minimum, or else to the one with the highest
+   optimistic yield. It never goes to one that's no longer worthwhile.
+5. The bonus never makes a source look worse than its plain estimate.
+6. The overlap of two sources is exactly the distinct items that both have produced.
+7. A call that's refused changes nothing.
