@@ -1,0 +1,103 @@
+// Remembers every item, who found it and how often it has been seen, and keeps each source's counts
+// in step with that. Sources are numbered from 0, in the order that they were added.
+
+type Entry { finder: Size, times_seen: Int, last_draw: Int }
+
+pub data Tally {
+  sightings: Int = 0,  // An item counts once for each of the source's draws that had it.
+  discoveries: Int = 0,
+  seen_once: Int = 0,
+}
+
+pub type Ledger<Item: Key + Copy + Owned> {
+  entries: Map<Item, Entry>,
+  pub readonly tallies: List<Tally>,
+  draws: Int,
+}
+  claim every _, entry in @entries {
+    entry.finder < @tallies.size and entry.times_seen >= 1 and entry.last_draw <= @draws
+  }
+
+  // The running counts are always what a count from scratch would give.
+  claim every source, tally in @tallies {
+    tally.discoveries == @entries.values().count(entry => entry.finder == source)
+  }
+
+  claim every source, tally in @tallies {
+    tally.seen_once
+      == @entries.values().count(entry => entry.finder == source and entry.times_seen == 1)
+  }
+
+  claim every tally in @tallies { 0 <= tally.seen_once <= tally.discoveries <= tally.sightings }
+  claim @tallies.sum(tally => tally.discoveries) == @entries.size
+
+pub fn Ledger.new() -> Ledger<Item> { Ledger { entries: Map(), tallies: [], draws: 0 } }
+
+pub fn Ledger.add_source(edit self) { @tallies.push(Tally {}) }
+
+pub fn Ledger.distinct_items(self) -> Size { @entries.size }
+
+pub fn Ledger.times_seen(self, item: Item) -> Int { @entries.get(item)?.times_seen else 0 }
+
+pub fn Ledger.finder(self, item: Item) -> Size? { @entries.get(item)?.finder }
+
+// Enters one draw, and returns the items that it discovered.
+pub fn Ledger.record(edit self, source: Size, items: [Item]) -> List<Item> {
+  require source < @tallies.size
+
+  claim @tallies.size == old @tallies.size
+  claim every item: Item {
+    @times_seen(item) == (old self).times_seen(item) + Int(items.has(item))
+  }
+
+  claim every item: Item {
+    result.count_of(item) == Int(items.has(item) and (old self).times_seen(item) == 0)
+  }
+
+  claim every item: Item {
+    @finder(item) == if result.has(item) { some(source) } else { (old self).finder(item) }
+  }
+
+  @draws += 1
+  var discoveries = List<Item>()
+  for at, item in items {
+    invariant every other: Item { @is_in_current_draw(other) == items[..at].has(other) }
+    invariant every other: Item {
+      @times_seen(other) == (old self).times_seen(other) + Int(items[..at].has(other))
+    }
+
+    invariant every other: Item {
+      discoveries.count_of(other)
+        == Int(items[..at].has(other) and (old self).times_seen(other) == 0)
+    }
+
+    if @sight(source, item) { discoveries.push(item) }
+  }
+
+  discoveries
+}
+
+spec fn Ledger.is_in_current_draw(self, item: Item) -> Bool {
+  @entries.get(item)?.last_draw == @draws
+}
+
+// Enters one item of the current draw, and returns whether it's a discovery.
+fn Ledger.sight(edit self, source: Size, item: Item) -> Bool {
+  require source < @tallies.size
+
+  edit entry = @entries.get(item) else {
+    @entries[item] = Entry { finder: source, times_seen: 1, last_draw: @draws }
+    edit tally = @tallies[source]
+    tally.sightings += 1
+    tally.discoveries += 1
+    tally.seen_once += 1
+    return true
+  }
+
+  if entry.last_draw == @draws { return false }  // This draw has already listed it.
+  if entry.times_seen == 1 { @tallies[entry.finder].seen_once -= 1 }
+  entry.times_seen += 1
+  entry.last_draw = @draws
+  @tallies[source].sightings += 1
+  false
+}
