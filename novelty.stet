@@ -5,9 +5,10 @@ pub module
 
 must only panic explicitly
 
+import ./estimate { Optimism }
 import ./ledger { Ledger }
 
-pub type Problem = duplicate_source | unknown_source | bad_cost
+pub type Problem = duplicate_source | unknown_source | bad_cost | bad_optimism
 
 Problem is Shown {
   fn text(self) -> Text {
@@ -15,6 +16,7 @@ Problem is Shown {
       :duplicate_source => "that source has already been added"
       :unknown_source => "that source hasn't been added"
       :bad_cost => "a draw's cost must be above 0, and must leave its source's total finite"
+      :bad_optimism => "optimism must be finite, and at least 0"
     }
   }
 }
@@ -22,26 +24,38 @@ Problem is Shown {
 // What's known about one source.
 pub data Report {
   draws: Int,
-  cost: F64,         // This is the total for all of its draws.
-  sightings: Int,    // An item counts once for each of its draws that had it.
+  cost: F64,  // This is the total for all of its draws.
+  sightings: Int,  // An item counts once for each of its draws that had it.
   discoveries: Int,  // These are the items that it produced before any other source did.
-  seen_once: Int,    // These are its discoveries that no later draw has had, from any source.
+  seen_once: Int,  // These are its discoveries that no later draw has had, from any source.
+  chance_of_new: F64?,  // This is for its next item, and is none until it has produced one.
+  expected_yield: F64?,  // This is in new items per unit of cost, and is none until its first draw.
+  optimistic_yield: F64,  // This adds the bonus, and is infinite until its first draw.
 }
 
-type Effort { draws: Int = 0, cost: F64 = 0.0 }
+type Effort { draws: Int = 0, cost: F64 = 0.0 } where cost >= 0.0 and cost.is_finite()
 
 // A source's position in `efforts` is its number in the ledger.
 pub type Search<Source: Key + Copy + Owned, Item: Key + Copy + Owned> {
+  optimism: Optimism,
   efforts: Map<Source, Effort>,
   ledger: Ledger<Item>,
 }
   claim @efforts.size == @ledger.tallies.size
 
-pub fn Search.new() -> Search<Source, Item> {
-  claim result.sources().is_empty() and result.distinct_items() == 0
-  claim every item: Item { result.times_seen(item) == 0 }
+// Starts a search that has no sources yet. `optimism` is the size of the bonus, in standard errors.
+pub fn Search.new(optimism: F64 = 2.0) -> Search<Source, Item> fails Problem {
+  claim succeeds == (optimism >= 0.0 and optimism.is_finite())
+  claim if succeeds { result.sources().is_empty() and result.distinct_items() == 0 }
+  claim if succeeds {
+    every item: Item { result.times_seen(item) == 0 }
+  }
 
-  Search { efforts: Map(), ledger: Ledger.new() }
+  Search {
+    optimism: Optimism.of(optimism) else fail :bad_optimism,
+    efforts: Map(),
+    ledger: Ledger.new(),
+  }
 }
 
 // Adds a source, which may be done at any point in the search.
@@ -130,5 +144,8 @@ fn Search.report_at(self, at: Size) -> Report {
     sightings: tally.sightings,
     discoveries: tally.discoveries,
     seen_once: tally.seen_once,
+    chance_of_new: estimate.chance_of_new(tally.seen_once, tally.sightings),
+    expected_yield: estimate.expected_yield(tally.seen_once, effort.cost),
+    optimistic_yield: estimate.optimistic_yield(tally.seen_once, effort.cost, @optimism),
   }
 }

@@ -39,3 +39,27 @@ test "a draw with a bad cost changes nothing" {
   expect search.record(:marsh, ["heron", "rail"], cost) fails :bad_cost
   expect search.report(:marsh) == before and search.distinct_items() == 1
 }
+
+test "a source's estimates fall when another source sees its items" {
+  var search = survey([:marsh, :wood])
+  search.record(:marsh, ["heron", "wren", "rail", "snipe"], 8.0)
+  before = search.report(:marsh)
+  expect before.chance_of_new == 1.0 and before.expected_yield == 0.5
+  expect before.optimistic_yield == 1.5
+
+  search.record(:wood, ["heron", "wren", "rail"])
+  after = search.report(:marsh)
+  expect after.chance_of_new == 0.25 and after.expected_yield == 0.125
+  expect after.optimistic_yield == 0.875
+}
+
+test "an untried source has no estimate, and might yield anything" {
+  report = survey([:marsh]).report(:marsh)
+  expect report.chance_of_new is none and report.expected_yield is none
+  expect report.optimistic_yield == F64.infinity()
+}
+
+test "optimism is a finite number that isn't negative" {
+  optimism = each(-0.5, 0.0 / 0.0, F64.infinity())
+  expect Search<Site, Text>.new(optimism: optimism) fails :bad_optimism
+}
