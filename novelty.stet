@@ -8,7 +8,7 @@ must only panic explicitly
 import ./estimate { Optimism }
 import ./ledger { Ledger }
 
-pub type Problem = duplicate_source | unknown_source | bad_cost | bad_optimism
+pub type Problem = duplicate_source | unknown_source | bad_cost | bad_cutoff | bad_optimism
 
 Problem is Shown {
   fn text(self) -> Text {
@@ -16,13 +16,17 @@ Problem is Shown {
       :duplicate_source => "that source has already been added"
       :unknown_source => "that source hasn't been added"
       :bad_cost => "a draw's cost must be above 0, and must leave its source's total finite"
+      :bad_cutoff => "the cutoff must be finite, and at least 0"
       :bad_optimism => "optimism must be finite, and at least 0"
     }
   }
 }
 
+pub type Advice<Source> = draw(Source) | stop
+
 // What's known about one source.
 pub data Report {
+  min_draws: Size,
   draws: Int,
   cost: F64,  // This is the total for all of its draws.
   sightings: Int,  // An item counts once for each of its draws that had it.
@@ -33,42 +37,55 @@ pub data Report {
   optimistic_yield: F64,  // This adds the bonus, and is infinite until its first draw.
 }
 
-type Effort { draws: Int = 0, cost: F64 = 0.0 } where cost >= 0.0 and cost.is_finite()
+type Effort { min_draws: Size, draws: Int = 0, cost: F64 = 0.0 }
+  where cost >= 0.0 and cost.is_finite()
 
 // A source's position in `efforts` is its number in the ledger.
 pub type Search<Source: Key + Copy + Owned, Item: Key + Copy + Owned> {
+  pub readonly cutoff: F64,
   optimism: Optimism,
   efforts: Map<Source, Effort>,
   ledger: Ledger<Item>,
 }
   claim @efforts.size == @ledger.tallies.size
+  claim @cutoff >= 0.0 and @cutoff.is_finite()
 
-// Starts a search that has no sources yet. `optimism` is the size of the bonus, in standard errors.
-pub fn Search.new(optimism: F64 = 2.0) -> Search<Source, Item> fails Problem {
-  claim succeeds == (optimism >= 0.0 and optimism.is_finite())
+// Starts a search that has no sources yet. `cutoff` is the lowest yield that's worth having, in new
+// items per unit of cost. `optimism` is the size of the bonus, in standard errors.
+pub fn Search.new(cutoff: F64, optimism: F64 = 2.0) -> Search<Source, Item> fails Problem {
+  claim succeeds
+    == (cutoff >= 0.0 and cutoff.is_finite() and optimism >= 0.0 and optimism.is_finite())
+  claim if succeeds { result.cutoff == cutoff and result.optimism == optimism }
   claim if succeeds { result.sources().is_empty() and result.distinct_items() == 0 }
   claim if succeeds {
     every item: Item { result.times_seen(item) == 0 }
   }
 
+  if not (cutoff >= 0.0 and cutoff.is_finite()) { fail :bad_cutoff }
   Search {
+    cutoff,
     optimism: Optimism.of(optimism) else fail :bad_optimism,
     efforts: Map(),
     ledger: Ledger.new(),
   }
 }
 
-// Adds a source, which may be done at any point in the search.
-pub fn Search.add_source(edit self, source: Source) fails Problem {
+// Adds a source, which may be done at any point in the search. Stopping won't be advised until it
+// has had `min_draws` draws.
+pub fn Search.add_source(edit self, source: Source, min_draws: Size = 10) fails Problem {
   claim fails == (old @efforts).has(source)
   claim if fails { identical(self, old self) }
+  claim if succeeds {
+    @efforts.get(source) == Effort { min_draws, draws: 0, cost: 0.0 }
+  }
+
   claim every item: Item {
     @times_seen(item) == (old self).times_seen(item)
       and @discoverer(item) == (old self).discoverer(item)
   }
 
   if @efforts.has(source) { fail :duplicate_source }
-  @efforts[source] = Effort {}
+  @efforts[source] = Effort { min_draws }
   @ledger.add_source()
 }
 
@@ -86,6 +103,15 @@ pub fn Search.record(
       and (effort.cost + cost).is_finite())
 
   claim if fails { identical(self, old self) }
+
+  // The draw and its cost are charged to this source alone.
+  claim if succeeds and (old @efforts).get(source) is some(before) {
+    @efforts.get(source) == Effort { ..before, draws: before.draws + 1, cost: before.cost + cost }
+  }
+
+  claim every other: Source {
+    other == source or identical(@efforts.get(other), (old @efforts).get(other))
+  }
 
   // Each item of the draw has been seen one more time, whichever source saw it before.
   claim if succeeds {
@@ -116,6 +142,48 @@ pub fn Search.record(
   @ledger.record(at, items)
 }
 
+// Says which source to draw from next, or that none is worthwhile any more. Sources that are short
+// of their minimum draws come first, and then the highest optimistic yield. A tie goes to the
+// source that was added first.
+pub fn Search.advice(self) -> Advice<Source> {
+  claim (result is :stop) == every at in 0..@efforts.size { @is_spent(at) }
+
+  // However the bonus is worked out, it never ends a search that's still paying its way.
+  claim if result is :stop {
+    every at in 0..@efforts.size {
+      @report_at(at).expected_yield is some(expected) and expected < @cutoff
+    }
+  }
+
+  claim if result is :draw(source) {
+    @efforts.position(source) is some(chosen)
+      and not @is_spent(chosen)
+      and every at in 0..@efforts.size { not @is_more_deserving(at, chosen) }
+  }
+
+  at = @least_drawn_below_minimum() else @most_promising() else return :stop
+  :draw(@efforts.key_at(at))
+}
+
+spec fn Search.is_spent(self, at: Size) -> Bool {
+  require at < @efforts.size
+
+  report = @report_at(at)
+  report.draws >= report.min_draws and report.optimistic_yield < @cutoff
+}
+
+spec fn Search.is_more_deserving(self, at: Size, than: Size) -> Bool {
+  require at < @efforts.size, than < @efforts.size
+
+  one = @report_at(at)
+  other = @report_at(than)
+  if other.draws < other.min_draws {
+    one.draws < one.min_draws and one.draws < other.draws
+  } else {
+    one.draws < one.min_draws or one.optimistic_yield > other.optimistic_yield
+  }
+}
+
 // Returns the sources in the order that they were added.
 pub fn Search.sources(self) -> List<Source> { @efforts.keys() }
 
@@ -139,6 +207,7 @@ fn Search.report_at(self, at: Size) -> Report {
   effort = @efforts.value_at(at)
   tally = @ledger.tallies[at]
   Report {
+    min_draws: effort.min_draws,
     draws: effort.draws,
     cost: effort.cost,
     sightings: tally.sightings,
@@ -148,4 +217,52 @@ fn Search.report_at(self, at: Size) -> Report {
     expected_yield: estimate.expected_yield(tally.seen_once, effort.cost),
     optimistic_yield: estimate.optimistic_yield(tally.seen_once, effort.cost, @optimism),
   }
+}
+
+fn Search.least_drawn_below_minimum(self) -> Size? {
+  var chosen: Size? = none, fewest = 0
+  for at in 0..@efforts.size {
+    invariant if chosen is some(best) {
+      best < at and @efforts.value_at(best).is_short() and fewest == @efforts.value_at(best).draws
+    }
+
+    invariant every earlier in 0..at {
+      if @efforts.value_at(earlier).is_short() {
+        chosen is not none and fewest <= @efforts.value_at(earlier).draws
+      }
+    }
+
+    effort = @efforts.value_at(at)
+    if effort.is_short() and (chosen is none or effort.draws < fewest) {
+      chosen = at
+      fewest = effort.draws
+    }
+  }
+
+  chosen
+}
+
+fn Effort.is_short(self) -> Bool { @draws < @min_draws }
+
+// Returns the source with the highest optimistic yield, unless that's below the cutoff.
+fn Search.most_promising(self) -> Size? {
+  var chosen: Size? = none, highest = 0.0
+  for at in 0..@efforts.size {
+    invariant if chosen is some(best) {
+      best < at and highest == @report_at(best).optimistic_yield and highest >= @cutoff
+    }
+
+    invariant every earlier in 0..at {
+      @report_at(earlier).optimistic_yield < @cutoff
+        or (chosen is not none and @report_at(earlier).optimistic_yield <= highest)
+    }
+
+    optimistic = @report_at(at).optimistic_yield
+    if optimistic >= @cutoff and (chosen is none or optimistic > highest) {
+      chosen = at
+      highest = optimistic
+    }
+  }
+
+  chosen
 }

@@ -1,8 +1,8 @@
 type Site = marsh | wood | shore
 
-fn survey(sites: [Site]) -> Search<Site, Text> {
-  var search = Search<Site, Text>.new()
-  for site in sites { search.add_source(site) }
+fn survey(sites: [Site], cutoff: F64 = 0.5, min_draws: Size = 1) -> Search<Site, Text> {
+  var search = Search<Site, Text>.new(cutoff)
+  for site in sites { search.add_source(site, min_draws) }
   search
 }
 
@@ -59,7 +59,76 @@ test "an untried source has no estimate, and might yield anything" {
   expect report.optimistic_yield == F64.infinity()
 }
 
-test "optimism is a finite number that isn't negative" {
-  optimism = each(-0.5, 0.0 / 0.0, F64.infinity())
-  expect Search<Site, Text>.new(optimism: optimism) fails :bad_optimism
+test "the cutoff and the optimism are finite numbers that aren't negative" {
+  bad = each(-0.5, 0.0 / 0.0, F64.infinity())
+  expect Search<Site, Text>.new(0.5, bad) fails :bad_optimism
+  expect Search<Site, Text>.new(bad) fails :bad_cutoff
 }
+
+// Follows the advice as if no draw produced anything, and returns the sources that were drawn from.
+fn draw_blanks(edit search: Search<Site, Text>) -> List<Site> {
+  var drawn = List<Site>()
+  while search.advice() is :draw(site) {
+    search.record(site, [])
+    drawn.push(site)
+  }
+
+  drawn
+}
+
+test "sources take turns until each has had its own minimum, however poor they look" {
+  var search = survey([], cutoff: 1000.0)
+  search.add_source(:wood, min_draws: 3)
+  search.add_source(:marsh, min_draws: 2)
+  search.add_source(:shore, min_draws: 0)  // It's tried once anyway, since nothing is known of it.
+  expect draw_blanks(edit search) == [:wood, :marsh, :wood, :marsh, :wood, :shore]
+}
+
+test "the minimum is ten draws unless it's given" {
+  var search = survey([], cutoff: 1000.0)
+  search.add_source(:wood)
+  expect draw_blanks(edit search).size == 10
+}
+
+test "a yield that equals the cutoff is still worthwhile" {
+  // With nothing seen once, the optimistic yield is 4 / draws, which is 0.5 after eight.
+  var search = survey([:marsh], cutoff: 0.5)
+  expect draw_blanks(edit search).size == 9
+}
+
+test "the source with more seen once comes next, until another sees its items" {
+  var search = survey([:marsh, :wood, :shore])
+  search.record(:marsh, ["heron"])
+  search.record(:wood, ["wren", "jay"])
+  search.record(:shore, [])
+  expect search.advice() == :draw(:wood)
+
+  search.record(:shore, ["wren", "jay"])
+  expect search.advice() == :draw(:marsh)
+}
+
+test "of two equally novel sources, the cheaper comes next, or else the first" {
+  var search = survey([:marsh, :wood, :shore])
+  search.record(:marsh, ["heron"], 3.0)
+  search.record(:wood, ["wren"], 2.0)
+  search.record(:shore, ["tern"], 2.0)
+  expect search.advice() == :draw(:wood)
+}
+
+test "a search that has stopped resumes for a new source or a late find" {
+  var search = survey([:marsh])
+  _ = draw_blanks(edit search)
+  search.add_source(:wood)
+  expect draw_blanks(edit search) == List.filled(10, Site.wood)
+
+  search.record(:marsh, ["bittern"])
+  expect search.advice() == :draw(:marsh)
+}
+
+test "a cutoff of 0 never advises stopping" {
+  var search = survey([:marsh], cutoff: 0.0)
+  search.record(:marsh, [], F64.max_value())
+  expect search.advice() == :draw(:marsh)
+}
+
+expect survey([]).advice() == :stop
