@@ -12,8 +12,10 @@ pub data Tally {
 pub type Ledger<Item: Key + Copy + Owned> {
   entries: Map<Item, Entry>,
   pub readonly tallies: List<Tally>,
+  coverage: List<Set<Size>>,  // Each source's items, by their positions in `entries`.
   draws: Int,
 }
+  claim @coverage.size == @tallies.size
   claim every _, entry in @entries {
     entry.finder < @tallies.size and entry.times_seen >= 1 and entry.last_draw <= @draws
   }
@@ -31,15 +33,39 @@ pub type Ledger<Item: Key + Copy + Owned> {
   claim every tally in @tallies { 0 <= tally.seen_once <= tally.discoveries <= tally.sightings }
   claim @tallies.sum(tally => tally.discoveries) == @entries.size
 
-pub fn Ledger.new() -> Ledger<Item> { Ledger { entries: Map(), tallies: [], draws: 0 } }
+pub fn Ledger.new() -> Ledger<Item> {
+  Ledger { entries: Map(), tallies: [], coverage: [], draws: 0 }
+}
 
-pub fn Ledger.add_source(edit self) { @tallies.push(Tally {}) }
+pub fn Ledger.add_source(edit self) {
+  @tallies.push(Tally {})
+  @coverage.push(Set())
+}
 
 pub fn Ledger.distinct_items(self) -> Size { @entries.size }
 
 pub fn Ledger.times_seen(self, item: Item) -> Int { @entries.get(item)?.times_seen else 0 }
 
 pub fn Ledger.finder(self, item: Item) -> Size? { @entries.get(item)?.finder }
+
+pub fn Ledger.distinct_items_of(self, source: Size) -> Size {
+  require source < @tallies.size
+
+  @coverage[source].size
+}
+
+// Counts the distinct items that both sources have produced.
+pub fn Ledger.shared_items(self, first: Size, second: Size) -> Int {
+  require first < @tallies.size, second < @tallies.size
+
+  (smaller, larger) = if @coverage[first].size <= @coverage[second].size {
+    (first, second)
+  } else {
+    (second, first)
+  }
+
+  @coverage[smaller].count(position => @coverage[larger].has(position))
+}
 
 // Enters one draw, and returns the items that it discovered.
 pub fn Ledger.record(edit self, source: Size, items: [Item]) -> List<Item> {
@@ -85,7 +111,8 @@ spec fn Ledger.is_in_current_draw(self, item: Item) -> Bool {
 fn Ledger.sight(edit self, source: Size, item: Item) -> Bool {
   require source < @tallies.size
 
-  edit entry = @entries.get(item) else {
+  position = @entries.position(item) else {
+    @coverage[source].add(@entries.size)
     @entries[item] = Entry { finder: source, times_seen: 1, last_draw: @draws }
     edit tally = @tallies[source]
     tally.sightings += 1
@@ -94,10 +121,12 @@ fn Ledger.sight(edit self, source: Size, item: Item) -> Bool {
     return true
   }
 
+  edit entry = @entries.value_at(position)
   if entry.last_draw == @draws { return false }  // This draw has already listed it.
   if entry.times_seen == 1 { @tallies[entry.finder].seen_once -= 1 }
   entry.times_seen += 1
   entry.last_draw = @draws
   @tallies[source].sightings += 1
+  if source != entry.finder { @coverage[source].add(position) }
   false
 }

@@ -30,11 +30,23 @@ pub data Report {
   draws: Int,
   cost: F64,  // This is the total for all of its draws.
   sightings: Int,  // An item counts once for each of its draws that had it.
+  distinct_items: Size,  // These are all that it has produced, whichever source found them.
   discoveries: Int,  // These are the items that it produced before any other source did.
   seen_once: Int,  // These are its discoveries that no later draw has had, from any source.
   chance_of_new: F64?,  // This is for its next item, and is none until it has produced one.
   expected_yield: F64?,  // This is in new items per unit of cost, and is none until its first draw.
   optimistic_yield: F64,  // This adds the bonus, and is infinite until its first draw.
+}
+
+// The distinct items of two sources, by which of them produced each one.
+pub data Overlap { both: Int, only_first: Int, only_second: Int }
+
+// Returns the share of the two sources' items that both have produced (the Jaccard index), or none
+// if neither has produced any.
+pub fn Overlap.similarity(self) -> F64? {
+  either = F64(@both) + F64(@only_first) + F64(@only_second)
+  if either == 0.0 { return none }
+  F64(@both) / either
 }
 
 type Effort { min_draws: Size, draws: Int = 0, cost: F64 = 0.0 }
@@ -189,6 +201,17 @@ pub fn Search.sources(self) -> List<Source> { @efforts.keys() }
 
 pub fn Search.report(self, source: Source) -> Report fails Problem { @report_at(@position(source)) }
 
+pub fn Search.overlap(self, first: Source, second: Source) -> Overlap fails Problem {
+  first_at = @position(first)
+  second_at = @position(second)
+  both = @ledger.shared_items(first_at, second_at)
+  Overlap {
+    both,
+    only_first: @ledger.distinct_items_of(first_at) - both,
+    only_second: @ledger.distinct_items_of(second_at) - both,
+  }
+}
+
 pub fn Search.distinct_items(self) -> Size { @ledger.distinct_items() }
 
 // Returns how many draws have had the item, from all sources.
@@ -211,6 +234,7 @@ fn Search.report_at(self, at: Size) -> Report {
     draws: effort.draws,
     cost: effort.cost,
     sightings: tally.sightings,
+    distinct_items: @ledger.distinct_items_of(at),
     discoveries: tally.discoveries,
     seen_once: tally.seen_once,
     chance_of_new: estimate.chance_of_new(tally.seen_once, tally.sightings),

@@ -132,3 +132,24 @@ test "a cutoff of 0 never advises stopping" {
 }
 
 expect survey([]).advice() == :stop
+
+test "overlap counts the items that two sources share, whoever found them" {
+  var search = survey([:marsh, :wood, :shore])
+  search.record(:shore, ["gull", "crow"])
+  search.record(:marsh, ["heron", "crow", "wren", "rail"])
+  search.record(:wood, ["crow", "wren", "jay"])
+  search.record(:wood, ["crow", "wren"])
+
+  expect search.overlap(:marsh, :wood) == Overlap { both: 2, only_first: 2, only_second: 1 }
+  expect search.overlap(:wood, :marsh) == Overlap { both: 2, only_first: 1, only_second: 2 }
+  expect search.overlap(:marsh, :wood).similarity() == 0.4
+  expect search.overlap(:wood, :wood).similarity() == 1.0
+  expect search.report(:wood).distinct_items == 3
+}
+
+test "sources that have produced nothing have no similarity" {
+  search = survey([:marsh, :wood])
+  expect search.overlap(:marsh, :wood).similarity() is none
+  expect search.overlap(:marsh, :shore) fails :unknown_source
+  expect search.overlap(:shore, :marsh) fails :unknown_source
+}
