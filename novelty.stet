@@ -8,6 +8,10 @@ must only panic explicitly
 import ./estimate { Optimism }
 import ./ledger { Ledger }
 
+// Advice is asked for after every draw, so a source has many chances to look spent by bad luck. In
+// simulations, 2 left about one source in 14 while it was still above the cutoff, and 3 one in 90.
+const default_optimism = 3.0
+
 pub type Problem = duplicate_source | unknown_source | bad_cost | bad_cutoff | bad_optimism
 
 Problem is Shown {
@@ -64,7 +68,8 @@ pub type Search<Source: Key + Copy + Owned, Item: Key + Copy + Owned> {
 
 // Starts a search that has no sources yet. `cutoff` is the lowest yield that's worth having, in new
 // items per unit of cost. `optimism` is the size of the bonus, in standard errors.
-pub fn Search.new(cutoff: F64, optimism: F64 = 2.0) -> Search<Source, Item> fails Problem {
+pub fn Search.new(cutoff: F64, optimism: F64 = default_optimism) -> Search<Source, Item>
+    fails Problem {
   claim succeeds
     == (cutoff >= 0.0 and cutoff.is_finite() and optimism >= 0.0 and optimism.is_finite())
   claim if succeeds { result.cutoff == cutoff and result.optimism == optimism }

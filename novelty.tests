@@ -1,7 +1,7 @@
 type Site = marsh | wood | shore
 
 fn survey(sites: [Site], cutoff: F64 = 0.5, min_draws: Size = 1) -> Search<Site, Text> {
-  var search = Search<Site, Text>.new(cutoff)
+  var search = Search<Site, Text>.new(cutoff, optimism: 2.0)
   for site in sites { search.add_source(site, min_draws) }
   search
 }
@@ -88,6 +88,13 @@ test "the minimum is ten draws unless it's given" {
   var search = survey([], cutoff: 1000.0)
   search.add_source(:wood)
   expect draw_blanks(edit search).size == 10
+}
+
+test "the optimism is 3 unless it's given" {
+  var search = Search<Site, Text>.new(0.5)
+  search.add_source(:wood)
+  search.record(:wood, [])
+  expect search.report(:wood).optimistic_yield == 9.0
 }
 
 test "a yield that equals the cutoff is still worthwhile" {
