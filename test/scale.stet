@@ -1,0 +1,41 @@
+// Runs a long search to its end, and then one with many sources, and checks their totals.
+import novelty { Search }
+import random
+
+// Each source gives ten of its own `pages` addresses in a draw, and shares half with the next.
+fn crawl(sources: Int, pages: Int) {
+  start = Clock.monotonic()
+  var search = Search<Int, Text>.new(cutoff: 0.5)
+  for source in 0..sources { search.add_source(source) }
+
+  var rng = random.new(1), is_found = List.filled((sources + 1) * pages / 2, false), draws = 0
+  var of_first = Set<Int>(), of_second = Set<Int>()
+  while search.advice() is :draw(source) {
+    numbers = List.filled_by(10, _ => source * pages / 2 + rng.below(pages))
+    var unseen = List<Text>()
+    for number in numbers {
+      if not replace(edit is_found[number], true) { unseen.push(address(number)) }
+    }
+
+    if search.record(source, numbers.map(address)) != unseen { panic("wrong discoveries") }
+    if source == 0 { of_first.extend(numbers) }
+    if source == 1 { of_second.extend(numbers) }
+    draws += 1
+  }
+
+  found = is_found.count(is_seen => is_seen)
+  credited = search.sources().map(source => search.report(source).discoveries).sum()
+  if credited != found or search.distinct_items() != found { panic("wrong totals") }
+
+  // At this cutoff, no source should be left with more than one page in 20 unseen.
+  if found < is_found.size * 19 / 20 { panic("stopped early") }
+  if search.overlap(0, 1).both != of_first.intersection(of_second).size { panic("wrong overlap") }
+  Console.print("{sources} sources, {draws} draws, {found} items: {Clock.monotonic() - start}")
+}
+
+fn address(number: Int) -> Text { "/pages/{number}" }
+
+fn main() {
+  crawl(sources: 10, pages: 200_000)
+  crawl(sources: 1000, pages: 200)
+}
