@@ -21,17 +21,19 @@ pub type Ledger<Item: Key + Copy + Owned> {
   }
 
   // The running counts are always what a count from scratch would give.
-  claim every source, tally in @tallies {
-    tally.discoveries == @entries.values().count(entry => entry.finder == source)
-  }
-
-  claim every source, tally in @tallies {
-    tally.seen_once
-      == @entries.values().count(entry => entry.finder == source and entry.times_seen == 1)
-  }
+  claim every source, tally in @tallies { tally.discoveries == @count_found(source) }
+  claim every source, tally in @tallies { tally.seen_once == @count_seen_once(source) }
 
   claim every tally in @tallies { 0 <= tally.seen_once <= tally.discoveries <= tally.sightings }
   claim @tallies.sum(tally => tally.discoveries) == @entries.size
+
+pub spec fn Ledger.count_found(self, source: Int) -> Int {
+  @entries.values().count(entry => entry.finder == source)
+}
+
+pub spec fn Ledger.count_seen_once(self, source: Int) -> Int {
+  @entries.values().count(entry => entry.finder == source and entry.times_seen == 1)
+}
 
 pub fn Ledger.new() -> Ledger<Item> {
   Ledger { entries: Map(), tallies: [], coverage: [], draws: 0 }

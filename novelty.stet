@@ -65,6 +65,7 @@ pub type Search<Source: Key + Copy + Owned, Item: Key + Copy + Owned> {
 }
   claim @efforts.size == @ledger.tallies.size
   claim @cutoff >= 0.0 and @cutoff.is_finite()
+  claim every method { @cutoff == old @cutoff and @optimism == old @optimism }
 
 // Starts a search that has no sources yet. `cutoff` is the lowest yield that's worth having, in new
 // items per unit of cost. `optimism` is the size of the bonus, in standard errors.
@@ -94,6 +95,10 @@ pub fn Search.add_source(edit self, source: Source, min_draws: Size = 10) fails 
   claim if fails { identical(self, old self) }
   claim if succeeds {
     @efforts.get(source) == Effort { min_draws, draws: 0, cost: 0.0 }
+  }
+
+  claim every other: Source {
+    other == source or identical(@efforts.get(other), (old @efforts).get(other))
   }
 
   claim every item: Item {
@@ -165,7 +170,7 @@ pub fn Search.record(
 pub fn Search.advice(self) -> Advice<Source> {
   claim (result is :stop) == every at in 0..@efforts.size { @is_spent(at) }
 
-  // However the bonus is worked out, it never ends a search that's still paying its way.
+  // A search is never ended while the plain estimate says that a source is worthwhile.
   claim if result is :stop {
     every at in 0..@efforts.size {
       @report_at(at).expected_yield is some(expected) and expected < @cutoff
@@ -204,7 +209,12 @@ spec fn Search.is_more_deserving(self, at: Size, than: Size) -> Bool {
 // Returns the sources in the order that they were added.
 pub fn Search.sources(self) -> List<Source> { @efforts.keys() }
 
-pub fn Search.report(self, source: Source) -> Report fails Problem { @report_at(@position(source)) }
+pub fn Search.report(self, source: Source) -> Report fails Problem {
+  claim succeeds == @efforts.has(source)
+  claim if succeeds and @efforts.position(source) is some(at) { identical(result, @report_at(at)) }
+
+  @report_at(@position(source))
+}
 
 pub fn Search.overlap(self, first: Source, second: Source) -> Overlap fails Problem {
   first_at = @position(first)
@@ -231,6 +241,12 @@ fn Search.position(self, source: Source) -> Size fails Problem {
 
 fn Search.report_at(self, at: Size) -> Report {
   require at < @efforts.size
+
+  claim result.discoveries == @ledger.count_found(at)
+  claim result.seen_once == @ledger.count_seen_once(at)
+  claim result.draws == @efforts.value_at(at).draws
+  claim result.min_draws == @efforts.value_at(at).min_draws
+  claim if result.expected_yield is some(expected) { result.optimistic_yield >= expected }
 
   effort = @efforts.value_at(at)
   tally = @ledger.tallies[at]
