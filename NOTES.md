@@ -19,3 +19,13 @@
 5. The bonus never makes a source look worse than its plain estimate.
 6. The overlap of two sources is exactly the distinct items that both have produced.
 7. A call that's refused changes nothing.
+
+## Other rules
+- A tie between sources goes to the one that was added first.
+- A source with no draws has an infinite optimistic yield, so it's tried even if its minimum is 0.
+- A search with no sources advises stopping.
+- Advice binds nobody. A draw from any source is accepted at any time, even after advice to stop,
+  and it or a new source may make the search worthwhile again.
+- Asking for advice changes nothing, so it stays the same until a draw or a source is added.
+- Discoveries are returned in the order that their draw listed them.
+- A cost that would make its source's total infinite is refused.
