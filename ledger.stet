@@ -20,6 +20,15 @@ pub type Ledger<Item: Key + Copy + Owned> {
     entry.finder < @tallies.size and entry.times_seen >= 1 and entry.last_draw <= @draws
   }
 
+  // A source's set has only items that have been seen, and has all those that it found.
+  claim every positions in @coverage {
+    every position in positions { position < @entries.size }
+  }
+
+  claim every position in 0..@entries.size {
+    @coverage[@entries.value_at(position).finder].has(position)
+  }
+
   // The running counts are always what a count from scratch would give.
   claim every source, tally in @tallies { tally.discoveries == @count_found(source) }
   claim every source, tally in @tallies { tally.seen_once == @count_seen_once(source) }
@@ -33,6 +42,12 @@ pub spec fn Ledger.count_found(self, source: Int) -> Int {
 
 pub spec fn Ledger.count_seen_once(self, source: Int) -> Int {
   @entries.values().count(entry => entry.finder == source and entry.times_seen == 1)
+}
+
+pub spec fn Ledger.has_produced(self, source: Int, item: Item) -> Bool {
+  0 <= source < @coverage.size
+    and @entries.position(item) is some(position)
+    and @coverage[source].has(position)
 }
 
 pub fn Ledger.new() -> Ledger<Item> {
@@ -86,6 +101,13 @@ pub fn Ledger.record(edit self, source: Size, items: [Item]) -> List<Item> {
     @finder(item) == if result.has(item) { some(source) } else { (old self).finder(item) }
   }
 
+  claim every producer in 0..@tallies.size {
+    every item: Item {
+      @has_produced(producer, item)
+        == ((old self).has_produced(producer, item) or (producer == source and items.has(item)))
+    }
+  }
+
   @draws += 1
   var discoveries = List<Item>()
   for at, item in items {
@@ -97,6 +119,18 @@ pub fn Ledger.record(edit self, source: Size, items: [Item]) -> List<Item> {
     invariant every other: Item {
       discoveries.count_of(other)
         == Int(items[..at].has(other) and (old self).times_seen(other) == 0)
+    }
+
+    invariant every other: Item {
+      @finder(other) == if discoveries.has(other) { some(source) } else { (old self).finder(other) }
+    }
+
+    invariant every producer in 0..@tallies.size {
+      every other: Item {
+        @has_produced(producer, other)
+          == ((old self).has_produced(producer, other)
+            or (producer == source and items[..at].has(other)))
+      }
     }
 
     if @sight(source, item) { discoveries.push(item) }
@@ -112,6 +146,30 @@ spec fn Ledger.is_in_current_draw(self, item: Item) -> Bool {
 // Enters one item of the current draw, and returns whether it's a discovery.
 fn Ledger.sight(edit self, source: Size, item: Item) -> Bool {
   require source < @tallies.size
+
+  claim @tallies.size == old @tallies.size and @draws == old @draws
+  claim result == ((old self).times_seen(item) == 0)
+  claim every other: Item {
+    @is_in_current_draw(other) == (other == item or (old self).is_in_current_draw(other))
+  }
+
+  claim every other: Item {
+    @times_seen(other)
+      == (old self).times_seen(other)
+        + Int(other == item and not (old self).is_in_current_draw(item))
+  }
+
+  claim every other: Item {
+    @finder(other) == if result and other == item { some(source) } else { (old self).finder(other) }
+  }
+
+  claim every producer in 0..@tallies.size {
+    every other: Item {
+      @has_produced(producer, other)
+        == ((old self).has_produced(producer, other)
+          or (producer == source and other == item and not (old self).is_in_current_draw(item)))
+    }
+  }
 
   position = @entries.position(item) else {
     @coverage[source].add(@entries.size)

@@ -67,6 +67,12 @@ pub type Search<Source: Key + Copy + Owned, Item: Key + Copy + Owned> {
   claim @cutoff >= 0.0 and @cutoff.is_finite()
   claim every method { @cutoff == old @cutoff and @optimism == old @optimism }
 
+// Says whether any of the source's draws has had the item. The claims of `new`, `add_source` and
+// `record` are what tie this to the draws.
+pub spec fn Search.has_produced(self, source: Source, item: Item) -> Bool {
+  @efforts.position(source) is some(at) and @ledger.has_produced(at, item)
+}
+
 // Starts a search that has no sources yet. `cutoff` is the lowest yield that's worth having, in new
 // items per unit of cost. `optimism` is the size of the bonus, in standard errors.
 pub fn Search.new(cutoff: F64, optimism: F64 = default_optimism) -> Search<Source, Item>
@@ -77,6 +83,12 @@ pub fn Search.new(cutoff: F64, optimism: F64 = default_optimism) -> Search<Sourc
   claim if succeeds { result.sources().is_empty() and result.distinct_items() == 0 }
   claim if succeeds {
     every item: Item { result.times_seen(item) == 0 }
+  }
+
+  claim if succeeds {
+    every source: Source {
+      every item: Item { not result.has_produced(source, item) }
+    }
   }
 
   if not (cutoff >= 0.0 and cutoff.is_finite()) { fail :bad_cutoff }
@@ -104,6 +116,13 @@ pub fn Search.add_source(edit self, source: Source, min_draws: Size = 10) fails 
   claim every item: Item {
     @times_seen(item) == (old self).times_seen(item)
       and @discoverer(item) == (old self).discoverer(item)
+  }
+
+  // The new source has produced nothing, and the others keep their items.
+  claim every producer: Source {
+    every item: Item {
+      @has_produced(producer, item) == (old self).has_produced(producer, item)
+    }
   }
 
   if @efforts.has(source) { fail :duplicate_source }
@@ -153,6 +172,16 @@ pub fn Search.record(
   claim if succeeds {
     every item: Item {
       @discoverer(item) == if result.has(item) { some(source) } else { (old self).discoverer(item) }
+    }
+  }
+
+  // This source's items gain exactly those of the draw, and no other source's items change.
+  claim if succeeds {
+    every producer: Source {
+      every item: Item {
+        @has_produced(producer, item)
+          == ((old self).has_produced(producer, item) or (producer == source and items.has(item)))
+      }
     }
   }
 
