@@ -1,6 +1,8 @@
 // Remembers every item, who found it and how often it has been seen, and keeps each source's counts
 // in step with that. Sources are numbered from 0, in the order that they were added.
 
+part proofs/counting
+
 type Entry { finder: Size, times_seen: Int, last_draw: Int }
 
 pub data Tally {
@@ -50,6 +52,14 @@ pub spec fn Ledger.has_produced(self, source: Int, item: Item) -> Bool {
     and @coverage[source].has(position)
 }
 
+// Returns every item that has been seen, once each.
+pub spec fn Ledger.items(self) -> List<Item> {
+  claim result.all_distinct(item => item)
+  claim every item: Item { result.has(item) == (@times_seen(item) > 0) }
+
+  @entries.keys()
+}
+
 pub fn Ledger.new() -> Ledger<Item> {
   Ledger { entries: Map(), tallies: [], coverage: [], draws: 0 }
 }
@@ -68,6 +78,14 @@ pub fn Ledger.finder(self, item: Item) -> Size? { @entries.get(item)?.finder }
 pub fn Ledger.distinct_items_of(self, source: Size) -> Size {
   require source < @tallies.size
 
+  claim result == @items().count(item => @has_produced(source, item))
+
+  proof count_by_position(
+    @items(),
+    item => @has_produced(source, item),
+    @coverage[source].keys(),
+    _ => true,
+  )
   @coverage[source].size
 }
 
@@ -75,12 +93,21 @@ pub fn Ledger.distinct_items_of(self, source: Size) -> Size {
 pub fn Ledger.shared_items(self, first: Size, second: Size) -> Int {
   require first < @tallies.size, second < @tallies.size
 
+  claim result == @items().count(item => @has_produced(first, item) and @has_produced(second, item))
+
   (smaller, larger) = if @coverage[first].size <= @coverage[second].size {
     (first, second)
   } else {
     (second, first)
   }
 
+  spec of_larger = @coverage[larger]
+  proof count_by_position(
+    @items(),
+    item => @has_produced(first, item) and @has_produced(second, item),
+    @coverage[smaller].keys(),
+    position => of_larger.has(position),
+  )
   @coverage[smaller].count(position => @coverage[larger].has(position))
 }
 

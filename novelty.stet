@@ -67,6 +67,21 @@ pub type Search<Source: Key + Copy + Owned, Item: Key + Copy + Owned> {
   claim @cutoff >= 0.0 and @cutoff.is_finite()
   claim every method { @cutoff == old @cutoff and @optimism == old @optimism }
 
+// Returns every item that has been seen, once each. A count of these is a count from scratch.
+pub spec fn Search.items(self) -> List<Item> {
+  claim result.all_distinct(item => item)
+  claim every item: Item { result.has(item) == (@times_seen(item) > 0) }
+
+  // So a count of these can't miss an item that a source has produced.
+  claim every source: Source {
+    every item: Item {
+      if @has_produced(source, item) { result.has(item) }
+    }
+  }
+
+  @ledger.items()
+}
+
 // Says whether any of the source's draws has had the item. The claims of `new`, `add_source` and
 // `record` are what tie this to the draws.
 pub spec fn Search.has_produced(self, source: Source, item: Item) -> Bool {
@@ -246,6 +261,22 @@ pub fn Search.report(self, source: Source) -> Report fails Problem {
 }
 
 pub fn Search.overlap(self, first: Source, second: Source) -> Overlap fails Problem {
+  claim succeeds == (@efforts.has(first) and @efforts.has(second))
+  claim if succeeds {
+    result.both
+      == @items().count(item => @has_produced(first, item) and @has_produced(second, item))
+  }
+
+  claim if succeeds {
+    result.only_first
+      == @items().count(item => @has_produced(first, item) and not @has_produced(second, item))
+  }
+
+  claim if succeeds {
+    result.only_second
+      == @items().count(item => @has_produced(second, item) and not @has_produced(first, item))
+  }
+
   first_at = @position(first)
   second_at = @position(second)
   both = @ledger.shared_items(first_at, second_at)
@@ -256,7 +287,11 @@ pub fn Search.overlap(self, first: Source, second: Source) -> Overlap fails Prob
   }
 }
 
-pub fn Search.distinct_items(self) -> Size { @ledger.distinct_items() }
+pub fn Search.distinct_items(self) -> Size {
+  claim result == @items().size
+
+  @ledger.distinct_items()
+}
 
 // Returns how many draws have had the item, from all sources.
 pub fn Search.times_seen(self, item: Item) -> Int { @ledger.times_seen(item) }
