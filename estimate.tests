@@ -18,3 +18,16 @@ test "of two sources with the same estimate, the less tried one gets the larger 
   heavy = optimistic_yield(Int(seen_once) * 2, cost * 2.0, 2.0)
   expect light > heavy > F64(seen_once) / cost
 }
+
+test "a source never looks worse than one that has less seen once and has cost more" (
+  counts: (Size, Size),
+  costs: (F64, F64),
+  optimism: Optimism,
+) {
+  (one, other) = (costs.0.abs(), costs.1.abs())
+  if not (one.is_finite() and other.is_finite()) { return }  // A search refuses such a cost.
+
+  better = optimistic_yield(max(counts.0, counts.1), min(one, other), optimism)
+  worse = optimistic_yield(min(counts.0, counts.1), max(one, other), optimism)
+  expect better >= worse
+}

@@ -31,6 +31,13 @@ pub type Ledger<Item: Key + Copy + Owned> {
     @coverage[@entries.value_at(position).finder].has(position)
   }
 
+  // An item that has been seen once is in no set but its finder's.
+  claim every source, positions in @coverage {
+    every position in positions {
+      @entries.value_at(position).times_seen > 1 or @entries.value_at(position).finder == source
+    }
+  }
+
   // The running counts are always what a count from scratch would give.
   claim every source, tally in @tallies { tally.discoveries == @count_found(source) }
   claim every source, tally in @tallies { tally.seen_once == @count_seen_once(source) }

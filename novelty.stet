@@ -64,6 +64,9 @@ pub type Search<Source: Key + Copy + Owned, Item: Key + Copy + Owned> {
   ledger: Ledger<Item>,
 }
   claim @efforts.size == @ledger.tallies.size
+  claim every _, effort in @efforts {
+    effort.draws >= 0 and (effort.draws == 0) == (effort.cost == 0.0)
+  }
   claim @cutoff >= 0.0 and @cutoff.is_finite()
   claim every method { @cutoff == old @cutoff and @optimism == old @optimism }
 
@@ -221,6 +224,11 @@ pub fn Search.advice(self) -> Advice<Source> {
     }
   }
 
+  // Nor is a source given up untried, even if its minimum is 0, or at all if the cutoff is 0.
+  claim if result is :stop {
+    every at in 0..@efforts.size { @report_at(at).draws > 0 and @cutoff > 0.0 }
+  }
+
   claim if result is :draw(source) {
     @efforts.position(source) is some(chosen)
       and not @is_spent(chosen)
@@ -256,6 +264,19 @@ pub fn Search.sources(self) -> List<Source> { @efforts.keys() }
 pub fn Search.report(self, source: Source) -> Report fails Problem {
   claim succeeds == @efforts.has(source)
   claim if succeeds and @efforts.position(source) is some(at) { identical(result, @report_at(at)) }
+
+  claim if succeeds {
+    result.distinct_items == @items().count(item => @has_produced(source, item))
+  }
+
+  claim if succeeds {
+    result.discoveries == @items().count(item => @discoverer(item) == source)
+  }
+
+  claim if succeeds {
+    result.seen_once
+      == @items().count(item => @has_produced(source, item) and @times_seen(item) == 1)
+  }
 
   @report_at(@position(source))
 }
@@ -310,6 +331,22 @@ fn Search.report_at(self, at: Size) -> Report {
   claim result.seen_once == @ledger.count_seen_once(at)
   claim result.draws == @efforts.value_at(at).draws
   claim result.min_draws == @efforts.value_at(at).min_draws
+  claim result.cost == @efforts.value_at(at).cost
+  claim result.sightings == @ledger.tallies[at].sightings
+
+  // The estimates come from this source's own counts and cost, by the README's formulas.
+  spec once = F64(result.seen_once)
+
+  claim result.chance_of_new
+    == if result.sightings == 0 { none } else { some(once / F64(result.sightings)) }
+  claim result.expected_yield == if result.draws == 0 { none } else { some(once / result.cost) }
+  claim result.optimistic_yield
+    == if result.draws == 0 {
+      F64.infinity()
+    } else {
+      (once + @optimism * (once.sqrt() + @optimism)) / result.cost
+    }
+
   claim if result.expected_yield is some(expected) { result.optimistic_yield >= expected }
 
   effort = @efforts.value_at(at)
