@@ -127,6 +127,11 @@ pub fn Search.add_source(edit self, source: Source, min_draws: Size = 10) fails 
     @efforts.get(source) == Effort { min_draws, draws: 0, cost: 0.0 }
   }
 
+  // It goes last, so it loses every tie, and the others keep their order and their reports.
+  claim if succeeds { @sources() == (old self).sources() + [source] }
+  claim every at in 0..(old @efforts).size { identical(@report_at(at), (old self).report_at(at)) }
+  claim if succeeds { @report_at(old @efforts.size).sightings == 0 }
+
   claim every other: Source {
     other == source or identical(@efforts.get(other), (old @efforts).get(other))
   }
@@ -171,6 +176,8 @@ pub fn Search.record(
   claim every other: Source {
     other == source or identical(@efforts.get(other), (old @efforts).get(other))
   }
+
+  claim @sources() == (old self).sources()
 
   // Each item of the draw has been seen one more time, whichever source saw it before.
   claim if succeeds {
@@ -233,6 +240,11 @@ pub fn Search.advice(self) -> Advice<Source> {
     @efforts.position(source) is some(chosen)
       and not @is_spent(chosen)
       and every at in 0..@efforts.size { not @is_more_deserving(at, chosen) }
+  }
+
+  // It beats every source that was added before it, so a tie goes to the first.
+  claim if result is :draw(source) and @sources().find(source) is some(chosen) {
+    every earlier in 0..chosen { @is_more_deserving(chosen, earlier) }
   }
 
   at = @least_drawn_below_minimum() else @most_promising() else return :stop
@@ -378,6 +390,12 @@ fn Search.least_drawn_below_minimum(self) -> Size? {
       }
     }
 
+    invariant if chosen is some(best) {
+      every earlier in 0..best {
+        if @efforts.value_at(earlier).is_short() { fewest < @efforts.value_at(earlier).draws }
+      }
+    }
+
     effort = @efforts.value_at(at)
     if effort.is_short() and (chosen is none or effort.draws < fewest) {
       chosen = at
@@ -401,6 +419,10 @@ fn Search.most_promising(self) -> Size? {
     invariant every earlier in 0..at {
       @report_at(earlier).optimistic_yield < @cutoff
         or (chosen is not none and @report_at(earlier).optimistic_yield <= highest)
+    }
+
+    invariant if chosen is some(best) {
+      every earlier in 0..best { @report_at(earlier).optimistic_yield < highest }
     }
 
     optimistic = @report_at(at).optimistic_yield
