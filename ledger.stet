@@ -67,6 +67,13 @@ pub spec fn Ledger.items(self) -> List<Item> {
   @entries.keys()
 }
 
+// Returns a draw's items in the order given, each where it's first listed.
+pub spec fn without_repeats<Item: Exact>(items: [Item]) -> [Item] {
+  last = items.last() else return []
+  earlier = items[..items.size - 1]
+  if earlier.has(last) { without_repeats(earlier) } else { without_repeats(earlier) + [last] }
+}
+
 pub fn Ledger.new() -> Ledger<Item> {
   Ledger { entries: Map(), tallies: [], coverage: [], draws: 0 }
 }
@@ -142,6 +149,13 @@ pub fn Ledger.record(edit self, source: Size, items: [Item]) -> List<Item> {
     }
   }
 
+  claim result == without_repeats(items).filter(item => (old self).times_seen(item) == 0)
+  claim every producer, tally in @tallies {
+    tally.sightings
+      == (old @tallies)[producer].sightings
+        + if producer == source { without_repeats(items).size } else { 0 }
+  }
+
   @draws += 1
   var discoveries = List<Item>()
   for at, item in items {
@@ -165,6 +179,14 @@ pub fn Ledger.record(edit self, source: Size, items: [Item]) -> List<Item> {
           == ((old self).has_produced(producer, other)
             or (producer == source and items[..at].has(other)))
       }
+    }
+
+    invariant discoveries
+      == without_repeats(items[..at]).filter(other => (old self).times_seen(other) == 0)
+    invariant every producer, tally in @tallies {
+      tally.sightings
+        == (old @tallies)[producer].sightings
+          + if producer == source { without_repeats(items[..at]).size } else { 0 }
     }
 
     if @sight(source, item) { discoveries.push(item) }
@@ -203,6 +225,12 @@ fn Ledger.sight(edit self, source: Size, item: Item) -> Bool {
         == ((old self).has_produced(producer, other)
           or (producer == source and other == item and not (old self).is_in_current_draw(item)))
     }
+  }
+
+  claim every producer, tally in @tallies {
+    tally.sightings
+      == (old @tallies)[producer].sightings
+        + Int(producer == source and not (old self).is_in_current_draw(item))
   }
 
   position = @entries.position(item) else {

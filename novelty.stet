@@ -6,7 +6,7 @@ pub module
 must only panic explicitly
 
 import ./estimate { Optimism }
-import ./ledger { Ledger }
+import ./ledger { Ledger, without_repeats }
 
 // Advice is asked for after every draw, so a source has many chances to look spent by bad luck. In
 // simulations, 2 left about one source in 14 while it was still above the cutoff, and 3 one in 90.
@@ -190,6 +190,20 @@ pub fn Search.record(
   claim if succeeds {
     every item: Item {
       result.count_of(item) == Int(items.has(item) and (old self).times_seen(item) == 0)
+    }
+  }
+
+  // They're returned in the order given.
+  claim if succeeds {
+    result == without_repeats(items).filter(item => (old self).times_seen(item) == 0)
+  }
+
+  // Each distinct item of the draw is one sighting, for this source alone.
+  claim if succeeds {
+    every at, producer in @sources() {
+      @report_at(at).sightings
+        == (old self).report_at(at).sightings
+          + if producer == source { without_repeats(items).size } else { 0 }
     }
   }
 
