@@ -1,0 +1,51 @@
+// Laws about a whole search, stated in terms of the draws that it was given. This file is only here
+// for its proofs, which also check the package's claims for sources and items that are Texts.
+import ./novelty { Advice, Overlap, Problem, Report, Search }
+
+pub data Draw { source: Text, items: List<Text>, cost: F64 }
+pub data Outcome { search: Search<Text, Text>, discoveries: List<Text> }
+
+// Records some draws in a new search, adding each source just before its first draw.
+pub fn replay(cutoff: F64, draws: [Draw]) -> Outcome fails Problem {
+  claim if succeeds { agrees_with(result.search, draws) }
+
+  // Over the whole search, nothing is announced twice and nothing is missed.
+  claim if succeeds {
+    every item: Text {
+      result.discoveries.count_of(item) == Int(draws.any(draw => draw.items.has(item)))
+    }
+  }
+
+  var search = Search<Text, Text>.new(cutoff), discoveries = List<Text>()
+  for at, draw in draws {
+    invariant agrees_with(search, draws[..at])
+    invariant every item: Text {
+      discoveries.count_of(item) == Int(search.times_seen(item) > 0)
+    }
+
+    if not search.sources().has(draw.source) { search.add_source(draw.source) }
+    discoveries.append(search.record(draw.source, draw.items, draw.cost))
+  }
+
+  Outcome { search, discoveries }
+}
+
+spec fn agrees_with(search: Search<Text, Text>, draws: [Draw]) -> Bool {
+  every item: Text {
+    search.times_seen(item) == draws.count(draw => draw.items.has(item))
+      and search.discoverer(item) == draws.first_where(draw => draw.items.has(item))?.source
+      and every source: Text {
+        search.has_produced(source, item)
+          == draws.any(draw => draw.source == source and draw.items.has(item))
+      }
+  }
+}
+
+// A generic method is only proved for the types that something calls it with.
+pub fn read_all(
+  search: Search<Text, Text>,
+  first: Text,
+  second: Text,
+) -> (Advice<Text>, Report, Overlap, Size) fails Problem {
+  (search.advice(), search.report(first), search.overlap(first, second), search.distinct_items())
+}
