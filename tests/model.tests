@@ -1,18 +1,16 @@
 // Compares a Search with a model that keeps every draw, and works each answer out from scratch.
 import novelty { Advice, Overlap, Report, Search }
+import random
 
-// These have few values, so that draws often repeat each other and yields often tie.
-type Site = marsh | wood | shore
-type Bird = Int where 0 <= it < 8
-type Small = Int where 0 <= it <= 3
-
-data Draw { site: Site, birds: List<Bird>, half_costs: Small }
-type Step = add(Site, Small) | draw(Draw)
+type Site = Int
+type Bird = Int
+data Draw { site: Site, birds: List<Bird>, half_costs: Int }
 
 type Model {
   cutoff: F64,
   optimism: F64,
-  minimums: Map<Site, Small> = Map(),
+  species: Size,  // Birds are numbered from 0 up to this.
+  minimums: Map<Site, Size> = Map(),
   draws: List<Draw> = [],
 }
 
@@ -71,26 +69,24 @@ fn Model.overlap(self, first: Site, second: Site) -> Overlap {
   }
 }
 
-fn take_step(edit search: Search<Site, Bird>, edit model: Model, step: Step) {
-  match step {
-    :add(site, minimum) if model.minimums.has(site) => {
-      expect search.add_source(site, minimum) fails :duplicate_source
-    }
-    :add(site, minimum) => {
-      search.add_source(site, minimum)
-      model.minimums[site] = minimum
-    }
-    :draw(draw) if not model.minimums.has(draw.site) => {
-      expect search.record(draw.site, draw.birds, draw.cost()) fails :unknown_source
-    }
-    :draw(draw) if draw.half_costs == 0 => {
-      expect search.record(draw.site, draw.birds, draw.cost()) fails :bad_cost
-    }
-    :draw(draw) => {
-      unseen = Set.of(draw.birds).keys().filter(bird => model.times_seen(bird) == 0)
-      expect search.record(draw.site, draw.birds, draw.cost()) == unseen
-      model.draws.push(draw)
-    }
+fn add_to_both(edit search: Search<Site, Bird>, edit model: Model, site: Site, minimum: Size) {
+  if model.minimums.has(site) {
+    expect search.add_source(site, minimum) fails :duplicate_source
+  } else {
+    search.add_source(site, minimum)
+    model.minimums[site] = minimum
+  }
+}
+
+fn record_in_both(edit search: Search<Site, Bird>, edit model: Model, draw: Draw) {
+  if not model.minimums.has(draw.site) {
+    expect search.record(draw.site, draw.birds, draw.cost()) fails :unknown_source
+  } else if draw.half_costs == 0 {
+    expect search.record(draw.site, draw.birds, draw.cost()) fails :bad_cost
+  } else {
+    unseen = Set.of(draw.birds).keys().filter(bird => model.times_seen(bird) == 0)
+    expect search.record(draw.site, draw.birds, draw.cost()) == unseen
+    model.draws.push(draw)
   }
 }
 
@@ -98,7 +94,7 @@ fn expect_same(search: Search<Site, Bird>, model: Model) {
   expect search.sources() == model.minimums.keys()
   expect search.advice() == model.advice()
   expect search.distinct_items() == Set.of(model.draws.flat_map(draw => draw.birds)).size
-  for bird in 0..8 {
+  for bird in 0..model.species {
     expect search.times_seen(bird) == model.times_seen(bird)
     expect search.discoverer(bird) == model.discoverer(bird)
   }
@@ -111,15 +107,116 @@ fn expect_same(search: Search<Site, Bird>, model: Model) {
   }
 }
 
+// These have few values, so that draws often repeat each other and yields often tie.
+type FewSites = Int where 0 <= it < 3
+type FewBirds = Int where 0 <= it < 8
+type Small = Int where 0 <= it <= 3
+type Step = add(FewSites, Small) | draw(FewSites, List<FewBirds>, Small)
+
 test "a search agrees with the model after every step" (
   cutoff: Small,
   optimism: Small,
   steps: List<Step>,
 ) {
-  var model = Model { cutoff: F64(cutoff), optimism: F64(optimism) / 2.0 }
+  var model = Model { cutoff: F64(cutoff), optimism: F64(optimism) / 2.0, species: 8 }
   var search = Search<Site, Bird>.new(model.cutoff, model.optimism)
   for step in steps {
-    take_step(edit search, edit model, step)
+    match step {
+      :add(site, minimum) => add_to_both(edit search, edit model, site, minimum)
+      :draw(site, birds, half_costs) => {
+        record_in_both(edit search, edit model, Draw {
+          site,
+          birds: birds.map(bird => Int(bird)),
+          half_costs,
+        })
+      }
+    }
+
     expect_same(search, model)
   }
+}
+
+// The decisions that advice can face. Each one needs at least two sources.
+type Situation =
+  | stop
+  | stop_held_up_by_minimum  // Every yield is below the cutoff, but a source is short of draws.
+  | minimum_before_yield     // The source that's advised is short, and another has a higher yield.
+  | fewest_draws             // Several sources are short, and one has the fewest draws.
+  | tie_in_draws             // Several are short, and have equally few.
+  | highest_yield            // None is short, and one is the best of several that are worthwhile.
+  | tie_in_yield             // None is short, and the best have been tried and are equal.
+  | yield_at_cutoff          // The best source is only just worthwhile.
+
+fn Model.situations(self) -> List<Situation> {
+  reports = @minimums.keys().map(site => @report(site))
+  if reports.size < 2 { return [] }
+  :draw(site) = @advice() else return [:stop]
+
+  advised = @report(site)
+  short = reports.filter(report => report.draws < report.min_draws)
+  worthwhile = reports.map(report => report.optimistic_yield).filter(value => value >= @cutoff)
+  var found = List<Situation>()
+  if not short.is_empty() {
+    is_tied = short.count(report => report.draws == advised.draws) > 1
+    if short.size > 1 {
+      found.push(if is_tied { :tie_in_draws } else { :fewest_draws })
+    }
+
+    if worthwhile.is_empty() { found.push(:stop_held_up_by_minimum) }
+    if worthwhile.any(value => value > advised.optimistic_yield) {
+      found.push(:minimum_before_yield)
+    }
+  } else if advised.draws > 0 {
+    is_tied = worthwhile.count(value => value == advised.optimistic_yield) > 1
+    if worthwhile.size > 1 {
+      found.push(if is_tied { :tie_in_yield } else { :highest_yield })
+    }
+
+    if advised.optimistic_yield == @cutoff { found.push(:yield_at_cutoff) }
+  }
+
+  found
+}
+
+// Takes one step that a real user might, which is usually to follow the advice.
+fn take_likely_step(edit search: Search<Site, Bird>, edit model: Model, edit rng: random.Rng) {
+  sites = model.minimums.keys()
+  if sites.size < 2 or rng.below(10) == 0 {
+    // Sites come in any order, so that the first added isn't also the lowest.
+    add_to_both(edit search, edit model, rng.below(8), rng.below(5))
+    return
+  }
+
+  site = match model.advice() {
+    :draw(advised) if rng.below(5) > 0 => advised
+    else => sites[rng.below(sites.size)]
+  }
+
+  birds = List.filled_by(rng.below(4), _ => rng.below(model.species))
+  record_in_both(edit search, edit model, Draw { site, birds, half_costs: rng.between(1, 2) })
+}
+
+// Nothing says how far generated steps get, so this test makes its own and counts what they meet.
+// It fails if a change to them or to the rules leaves a kind of decision seldom tried.
+test "longer searches agree with the model, and meet every kind of decision often" {
+  set_time_limit(120s)
+  var rng = random.new(1), searches_with = Map<Situation, Int>()
+  for _ in 0..500 {
+    var model = Model {
+      cutoff: F64(rng.between(1, 4)) / 2.0,
+      optimism: F64(rng.below(5)) / 2.0,
+      species: rng.between(4, 40),
+    }
+
+    var search = Search<Site, Bird>.new(model.cutoff, model.optimism), met = Set<Situation>()
+    for _ in 0..40 {
+      take_likely_step(edit search, edit model, edit rng)
+      expect_same(search, model)
+      met.extend(model.situations())
+    }
+
+    for situation in met { searches_with.increment(situation) }
+  }
+
+  expect Situation.all.filter(situation => (searches_with.get(situation) else 0) < 75) == []
 }
