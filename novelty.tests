@@ -160,3 +160,11 @@ test "sources that have produced nothing have no similarity" {
   expect search.overlap(:marsh, :shore) fails :unknown_source
   expect search.overlap(:shore, :marsh) fails :unknown_source
 }
+
+test "each problem's message names what was wrong" {
+  expect "{Problem.duplicate_source}".contains("already been added")
+  expect "{Problem.unknown_source}".contains("hasn't been added")
+  expect "{Problem.bad_cost}".contains("cost")
+  expect "{Problem.bad_cutoff}".contains("cutoff")
+  expect "{Problem.bad_optimism}".contains("optimism")
+}
