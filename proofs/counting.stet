@@ -18,10 +18,6 @@ proof fn count_by_position<Item: Exact>(
   claim items.count(is_counted) == positions.count(is_wanted)
 
   count_in_range(items.size, positions, is_wanted)
-  prove every n in 0..=items.size {
-    items[..n].count(is_counted) == range_list(0, n)
-      .count(at => positions.any(position => position == at and is_wanted(position)))
-  }
 }
 
 proof fn count_in_range(size: Int, positions: [Size], is_wanted: fn(Size) -> Bool) {
