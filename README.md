@@ -54,7 +54,7 @@ item twice has seen it once. If `k` of a source's items are seen once, its repor
 
     chance_of_new    = k / sightings        the Good-Turing chance that its next item is new
     expected_yield   = k / total cost       new items for a unit of cost
-    optimistic_yield = (k + optimism * sqrt(k) + optimism^2) / total cost
+    optimistic_yield = (k + optimism * (sqrt(k) + optimism)) / total cost
 
 Sources that are short of their minimum draws come first, the least drawn of them before the others.
 Then comes the highest optimistic yield. Once all of those are below the cutoff, the advice is to
@@ -70,22 +70,46 @@ the smaller source's items. Every distinct item is kept in memory, so report a h
 A search that found a million short texts in 330,000 draws took about a second and 140 MB.
 
 ## What's proved
-- Each distinct item is returned as a discovery exactly once. It's credited to the source that
-  produced it first, and that credit never moves.
-- A source's count of items seen once is exactly its discoveries that no other draw has had.
+- Each distinct item is returned as a discovery exactly once, in the order that its draw listed it.
+  It's credited to the source that produced it first, and that credit never moves.
+- A source's items are exactly those that its own draws have had. A draw adds to no other source's.
+- An overlap's three counts are exactly the distinct items that both sources have produced, and that
+  only one or the other has.
+- A report's draws, cost, sightings, distinct items and discoveries are its own source's totals. Its
+  count of items seen once is exactly the source's items that no other draw has had.
+- A report's three estimates are the formulas above, applied to that report's own counts and cost.
+  An optimistic yield is never below the expected yield.
 - Stopping is advised exactly when every source has had its minimum draws and its optimistic yield
-  is below the cutoff.
-- Otherwise the advice is a least drawn source among those short of their minimum. If there are
-  none, it's one with the highest optimistic yield, and that's at least the cutoff.
-- An optimistic yield is never below the expected yield.
-- A draw is charged to its own source alone. It's refused only for an unknown source or a bad cost,
-  and a refused call changes nothing.
+  is below the cutoff. It's never advised while a source is untried, or while there's a source and
+  the cutoff is 0.
+- Otherwise the advice is the least drawn source among those short of their minimum. If there are
+  none, it's the one with the highest optimistic yield, and that's at least the cutoff. A tie goes
+  to the source that was added first.
+- A new source goes last, with nothing to its name, and the others keep their order and their
+  reports. A draw never changes the order.
+- A call is refused exactly when its source is unknown or added twice, or a number is out of range.
+  A refused call changes nothing.
 
-The proofs are checked for sources and items that are Ints.
+Each of those is proved of one call, whatever came before it. proved.stet joins them up for any list
+of accepted draws: what has been announced, who is credited, how often each item has been seen and
+which sources have produced it all agree with that list.
+
+Where the proofs stop:
+- They're checked for sources and items that are Texts or Ints, and for the demo's variant of
+  sources. To have one checked for other types, put a claim on your own function that makes the call.
+- Costs and estimates are 64-bit floats, and the claims are about their rounded values. So a cost
+  that's less than about 1e-16 of its source's total adds nothing to that total.
+- They cover calls that return. That a count doesn't overflow 64 bits is checked at run time.
 
 ## What's only tested
-- The values of the three formulas, the counts of sightings and distinct items, overlap, the order
-  of discoveries and how ties are broken. They're compared with a model that recounts every draw.
+- Which `Problem` a refused call gives, its message, the default minimum and optimism, and an
+  overlap's `similarity()`.
+- That a source never looks worse than one that has less seen once and has cost more. This is tried
+  on generated numbers.
 - That the advice is good. On simulated sources whose true yields are known, the estimate is within
   10% on average, at most one source in 40 is left too early, and one uneven search finds over three
   times as much as taking turns does. That's evidence, and no guarantee for your sources.
+
+As a check on the claims themselves, searches are also compared after every call with a model that
+recounts every draw. Of 500 searches with up to eight sources, at least 75 have to meet each kind of
+decision, such as a stop, a tie in draws or in yield, a clear best yield, and a yield at the cutoff.
