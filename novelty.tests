@@ -140,6 +140,27 @@ test "a cutoff of 0 never advises stopping" {
 
 expect survey([]).advice() == :stop
 
+// Follows the advice for 100 draws between a marsh that has nothing and a wood whose every item is
+// new. Returns how many of them went to the wood, or none if the search refuses the numbers.
+fn draws_from_rich_source(optimism: F64, cost: F64) -> Int? {
+  var search = Search<Site, Int>.new(0.0, optimism) catch :bad_optimism { return none }
+  search.add_source(:marsh, min_draws: 0)
+  search.add_source(:wood, min_draws: 0)
+  for turn in 0..100 {
+    :draw(site) = search.advice() else panic("a cutoff of 0 never stops")
+    found: List<Int> = if site == :wood { [turn] } else { [] }
+    _ = search.record(site, found, cost) catch :bad_cost { return none }
+  }
+
+  search.report(:wood).draws
+}
+
+test "a barren source doesn't crowd out a rich one, at any optimism and cost that are accepted" {
+  optimism = each(0.0, 3.0, 1e12, 1e200, F64.max_value())
+  cost = each(5e-324, 1e-300, 1e-30, 1.0, 1e300)
+  if draws_from_rich_source(optimism, cost) is some(draws) { expect draws >= 50 }
+}
+
 test "overlap counts the items that two sources share, whoever found them" {
   var search = survey([:marsh, :wood, :shore])
   search.record(:shore, ["gull", "crow"])
