@@ -250,6 +250,13 @@ pub fn Search.advice(self) -> Advice<Source> {
     every at in 0..@efforts.size { @report_at(at).draws > 0 and @cutoff > 0.0 }
   }
 
+  // While any source is untried, no other is drawn from beyond its minimum.
+  claim if result is :draw(source) and @efforts.get(source) is some(chosen) {
+    every _, other in @efforts {
+      if other.draws == 0 { chosen.draws == 0 or chosen.draws < chosen.min_draws }
+    }
+  }
+
   claim if result is :draw(source) {
     @efforts.position(source) is some(chosen)
       and not @is_spent(chosen)
@@ -374,6 +381,9 @@ fn Search.report_at(self, at: Size) -> Report {
     }
 
   claim if result.expected_yield is some(expected) { result.optimistic_yield >= expected }
+
+  // Infinite yields all tie, whatever their sources have found, so only an untried one has one.
+  claim result.optimistic_yield.is_finite() == (result.draws > 0)
 
   effort = @efforts.value_at(at)
   tally = @ledger.tallies[at]
