@@ -19,6 +19,8 @@
 5. The bonus never makes a source look worse than its plain estimate.
 6. The overlap of two sources is exactly the distinct items that both have produced.
 7. A call that's refused changes nothing.
+8. Only an untried source has an infinite optimistic yield. While there's one, no other source is
+   advised beyond its minimum. The limits on optimism and cost are there to keep this true.
 
 ## Other rules
 - A tie between sources goes to the one that was added first.

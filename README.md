@@ -38,9 +38,9 @@ demo/main.stet is a longer example, which `stet run demo/main.stet` runs.
 
 | Call | What it does |
 |-|-|
-| `Search<Source, Item>.new(cutoff, optimism = 3.0)` | Starts a search. The cutoff is the lowest yield worth having, in new items per unit of cost. At 0, no source is ever given up. |
+| `Search<Source, Item>.new(cutoff, optimism = 3.0)` | Starts a search. The cutoff is the lowest yield worth having, in new items per unit of cost. At 0, no source is ever given up. The optimism is from 0 to 1e12. |
 | `add_source(source, min_draws = 10)` | Adds a source, at any point in the search. |
-| `record(source, items, cost = 1.0)` | Records one draw, and returns the items that are new. Record empty draws too. The cost is in any one unit, and must be above 0. |
+| `record(source, items, cost = 1.0)` | Records one draw, and returns the items that are new. Record empty draws too. The cost is in any one unit, and must be at least 1e-30. |
 | `advice()` | Returns `:draw(source)` or `:stop`. |
 | `report(source)` | Returns a source's counts and estimates. |
 | `overlap(first, second)` | Counts the distinct items that `both` have produced, `only_first` and `only_second`. Its `similarity()` is the share that both have. |
@@ -78,13 +78,14 @@ A search that found a million short texts in 330,000 draws took about a second a
 - A report's draws, cost, sightings, distinct items and discoveries are its own source's totals. Its
   count of items seen once is exactly the source's items that no other draw has had.
 - A report's three estimates are the formulas above, applied to that report's own counts and cost.
-  An optimistic yield is never below the expected yield.
+  An optimistic yield is never below the expected yield, and is finite once its source has a draw.
 - Stopping is advised exactly when every source has had its minimum draws and its optimistic yield
   is below the cutoff. It's never advised while a source is untried, or while there's a source and
   the cutoff is 0.
 - Otherwise the advice is the least drawn source among those short of their minimum. If there are
   none, it's the one with the highest optimistic yield, and that's at least the cutoff. A tie goes
-  to the source that was added first.
+  to the source that was added first. While any source is untried, no other is advised beyond its
+  minimum.
 - A new source goes last, with nothing to its name, and the others keep their order and their
   reports. A draw never changes the order.
 - A call is refused exactly when its source is unknown or added twice, or a number is out of range.

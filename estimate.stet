@@ -4,8 +4,13 @@
 // discoveries. So the items seen exactly once say how many discoveries to expect from as many draws
 // again, at the present rate.
 
+// These keep a yield from overflowing, whatever the count. Infinite yields would all tie, and so
+// the first source to have one would get every draw.
+const max_optimism = 1e12
+pub const min_cost = 1e-30
+
 // How many standard errors the bonus adds.
-pub type Optimism = F64 where it >= 0.0 and it.is_finite()
+pub type Optimism = F64 where 0.0 <= it <= max_optimism
 
 // Returns the chance that a source's next item is new, or none if it hasn't produced any.
 pub fn chance_of_new(seen_once: Int, sightings: Int) -> F64? {
@@ -24,6 +29,7 @@ pub fn optimistic_yield(seen_once: Int, cost: F64, optimism: Optimism) -> F64 {
   require seen_once >= 0, cost >= 0.0, cost.is_finite()
 
   claim result >= 0.0
+  claim if cost >= min_cost { result.is_finite() }
   claim if expected_yield(seen_once, cost) is some(expected) { result >= expected }
 
   if cost == 0.0 { return F64.infinity() }

@@ -5,7 +5,7 @@ pub module
 
 must only panic explicitly
 
-import ./estimate { Optimism }
+import ./estimate { Optimism, min_cost }
 import ./ledger { Ledger, without_repeats }
 
 // Advice is asked for after every draw, so a source has many chances to look spent by bad luck. In
@@ -19,9 +19,9 @@ Problem is Shown {
     match self {
       :duplicate_source => "that source has already been added"
       :unknown_source => "that source hasn't been added"
-      :bad_cost => "a draw's cost must be above 0, and must leave its source's total finite"
+      :bad_cost => "a draw's cost must be at least 1e-30, and must leave its source's total finite"
       :bad_cutoff => "the cutoff must be finite, and at least 0"
-      :bad_optimism => "optimism must be finite, and at least 0"
+      :bad_optimism => "optimism must be from 0 to 1e12"
     }
   }
 }
@@ -65,7 +65,8 @@ pub type Search<Source: Key + Copy + Owned, Item: Key + Copy + Owned> {
 }
   claim @efforts.size == @ledger.tallies.size
   claim every _, effort in @efforts {
-    effort.draws >= 0 and (effort.draws == 0) == (effort.cost == 0.0)
+    effort.draws >= 0
+      and if effort.draws == 0 { effort.cost == 0.0 } else { effort.cost >= min_cost }
   }
   claim @cutoff >= 0.0 and @cutoff.is_finite()
   claim every method { @cutoff == old @cutoff and @optimism == old @optimism }
@@ -95,8 +96,7 @@ pub spec fn Search.has_produced(self, source: Source, item: Item) -> Bool {
 // items per unit of cost. `optimism` is the size of the bonus, in standard errors.
 pub fn Search.new(cutoff: F64, optimism: F64 = default_optimism) -> Search<Source, Item>
     fails Problem {
-  claim succeeds
-    == (cutoff >= 0.0 and cutoff.is_finite() and optimism >= 0.0 and optimism.is_finite())
+  claim succeeds == (cutoff >= 0.0 and cutoff.is_finite() and 0.0 <= optimism <= 1e12)
   claim if succeeds { result.cutoff == cutoff and result.optimism == optimism }
   claim if succeeds { result.sources().is_empty() and result.distinct_items() == 0 }
   claim if succeeds {
@@ -163,7 +163,7 @@ pub fn Search.record(
 ) -> ignorable List<Item> fails Problem {
   claim succeeds
     == ((old @efforts).get(source) is some(effort)
-      and cost > 0.0
+      and cost >= 1e-30
       and (effort.cost + cost).is_finite())
 
   claim if fails { identical(self, old self) }
@@ -226,7 +226,7 @@ pub fn Search.record(
 
   at = @position(source)
   edit effort = @efforts.value_at(at)
-  if not (cost > 0.0 and (effort.cost + cost).is_finite()) { fail :bad_cost }
+  if not (cost >= min_cost and (effort.cost + cost).is_finite()) { fail :bad_cost }
   effort.draws += 1
   effort.cost += cost
   @ledger.record(at, items)

@@ -35,7 +35,7 @@ test "a draw with a bad cost changes nothing" {
   before = search.report(:marsh)
 
   // The last of these is finite, but the total wouldn't be.
-  cost = each(0.0, -1.0, 0.0 / 0.0, F64.infinity(), F64.max_value())
+  cost = each(0.0, -1.0, 9.9e-31, 0.0 / 0.0, F64.infinity(), F64.max_value())
   expect search.record(:marsh, ["heron", "rail"], cost) fails :bad_cost
   expect search.report(:marsh) == before and search.distinct_items() == 1
 }
@@ -63,6 +63,15 @@ test "the cutoff and the optimism are finite numbers that aren't negative" {
   bad = each(-0.5, 0.0 / 0.0, F64.infinity())
   expect Search<Site, Text>.new(0.5, bad) fails :bad_optimism
   expect Search<Site, Text>.new(bad) fails :bad_cutoff
+}
+
+test "the largest optimism and the smallest cost are accepted, and give a finite yield" {
+  expect Search<Site, Text>.new(0.5, 1.01e12) fails :bad_optimism
+
+  var search = Search<Site, Text>.new(0.5, 1e12)
+  search.add_source(:marsh)
+  search.record(:marsh, ["heron"], 1e-30)
+  expect search.report(:marsh).optimistic_yield.is_finite()
 }
 
 // Follows the advice as if no draw produced anything, and returns the sources that were drawn from.
