@@ -46,7 +46,9 @@ demo/main.stet is a longer example, which `stet run demo/main.stet` runs.
 | `overlap(first, second)` | Counts the distinct items that `both` have produced, `only_first` and `only_second`. Its `similarity()` is the share that both have. |
 | `sources()`, `distinct_items()`, `times_seen(item)`, `discoverer(item)` | Say what has been added and found. |
 
-A call fails with a `Problem` if its source is unknown or added twice, or a number is out of range.
+A call fails with a `Problem` if its source is unknown or added twice, or its cutoff, optimism or
+cost is out of range. `min_draws` is a `Size`, so passing a negative one panics in the caller. Test
+a minimum that comes from outside with `Size.of`.
 
 ## How it decides
 An item is *seen once* while exactly one draw has had it, counting all sources. A draw that lists an
@@ -88,8 +90,8 @@ A search that found a million short texts in 330,000 draws took about a second a
   minimum.
 - A new source goes last, with nothing to its name, and the others keep their order and their
   reports. A draw never changes the order.
-- A call is refused exactly when its source is unknown or added twice, or a number is out of range.
-  A refused call changes nothing.
+- A call is refused exactly when its source is unknown or added twice, or its cutoff, optimism or
+  cost is out of range. Its `Problem` says which, and a refused call changes nothing.
 
 Each of those is proved of one call, whatever came before it. proved.stet joins them up for any list
 of accepted draws: what has been announced, who is credited, how often each item has been seen and
@@ -103,8 +105,7 @@ Where the proofs stop:
 - They cover calls that return. That a count doesn't overflow 64 bits is checked at run time.
 
 ## What's only tested
-- Which `Problem` a refused call gives, its message, the default minimum and optimism, and an
-  overlap's `similarity()`.
+- A `Problem`'s message, the default cost, minimum and optimism, and an overlap's `similarity()`.
 - That a source never looks worse than one that has less seen once and has cost more. This is tried
   on generated numbers.
 - That the advice is good. On simulated sources whose true yields are known, the estimate is within

@@ -97,6 +97,10 @@ pub spec fn Search.has_produced(self, source: Source, item: Item) -> Bool {
 pub fn Search.new(cutoff: F64, optimism: F64 = default_optimism) -> Search<Source, Item>
     fails Problem {
   claim succeeds == (cutoff >= 0.0 and cutoff.is_finite() and 0.0 <= optimism <= 1e12)
+  claim if fails {
+    if cutoff >= 0.0 and cutoff.is_finite() { fails :bad_optimism } else { fails :bad_cutoff }
+  }
+
   claim if succeeds { result.cutoff == cutoff and result.optimism == optimism }
   claim if succeeds { result.sources().is_empty() and result.distinct_items() == 0 }
   claim if succeeds {
@@ -121,7 +125,7 @@ pub fn Search.new(cutoff: F64, optimism: F64 = default_optimism) -> Search<Sourc
 // Adds a source, which may be done at any point in the search. Stopping won't be advised until it
 // has had `min_draws` draws.
 pub fn Search.add_source(edit self, source: Source, min_draws: Size = 10) fails Problem {
-  claim fails == (old @efforts).has(source)
+  claim if (old @efforts).has(source) { fails :duplicate_source } else { succeeds }
   claim if fails { identical(self, old self) }
   claim if succeeds {
     @efforts.get(source) == Effort { min_draws, draws: 0, cost: 0.0 }
@@ -165,6 +169,10 @@ pub fn Search.record(
     == ((old @efforts).get(source) is some(effort)
       and cost >= 1e-30
       and (effort.cost + cost).is_finite())
+
+  claim if fails {
+    if (old @efforts).has(source) { fails :bad_cost } else { fails :unknown_source }
+  }
 
   claim if fails { identical(self, old self) }
 
@@ -295,7 +303,7 @@ spec fn Search.is_more_deserving(self, at: Size, than: Size) -> Bool {
 pub fn Search.sources(self) -> List<Source> { @efforts.keys() }
 
 pub fn Search.report(self, source: Source) -> Report fails Problem {
-  claim succeeds == @efforts.has(source)
+  claim if @efforts.has(source) { succeeds } else { fails :unknown_source }
   claim if succeeds and @efforts.position(source) is some(at) { identical(result, @report_at(at)) }
 
   claim if succeeds {
@@ -315,7 +323,7 @@ pub fn Search.report(self, source: Source) -> Report fails Problem {
 }
 
 pub fn Search.overlap(self, first: Source, second: Source) -> Overlap fails Problem {
-  claim succeeds == (@efforts.has(first) and @efforts.has(second))
+  claim if @efforts.has(first) and @efforts.has(second) { succeeds } else { fails :unknown_source }
   claim if succeeds {
     result.both
       == @items().count(item => @has_produced(first, item) and @has_produced(second, item))
