@@ -76,7 +76,8 @@ A search that found a million short texts in 330,000 draws took about a second a
   It's credited to the source that produced it first, and that credit never moves.
 - A source's items are exactly those that its own draws have had. A draw adds to no other source's.
 - An overlap's three counts are exactly the distinct items that both sources have produced, and that
-  only one or the other has.
+  only one or the other has. Its `similarity()` is `both` over their sum, and lies from 0 to 1. It's
+  none exactly when neither source has produced anything.
 - A report's draws, cost, sightings, distinct items and discoveries are its own source's totals. Its
   count of items seen once is exactly the source's items that no other draw has had.
 - A report's three estimates are the formulas above, applied to that report's own counts and cost.
@@ -105,7 +106,7 @@ Where the proofs stop:
 - They cover calls that return. That a count doesn't overflow 64 bits is checked at run time.
 
 ## What's only tested
-- A `Problem`'s message, the default cost, minimum and optimism, and an overlap's `similarity()`.
+- A `Problem`'s message, and the default cost, minimum and optimism.
 - That a source never looks worse than one that has less seen once and has cost more. This is tried
   on generated numbers.
 - That the advice is good. On simulated sources whose true yields are known, the estimate is within

@@ -48,6 +48,18 @@ pub data Overlap { both: Int, only_first: Int, only_second: Int }
 // Returns the share of the two sources' items that both have produced (the Jaccard index), or none
 // if neither has produced any.
 pub fn Overlap.similarity(self) -> F64? {
+  // A caller can build an Overlap, but a search never gives one a negative count.
+  spec are_counts = @both >= 0 and @only_first >= 0 and @only_second >= 0
+
+  claim if are_counts {
+    (result is none) == (@both + @only_first + @only_second == 0)
+  }
+
+  claim if are_counts and result is some(share) { 0.0 <= share <= 1.0 }
+  claim if are_counts and result is some(share) {
+    share == F64(@both) / (F64(@both) + F64(@only_first) + F64(@only_second))
+  }
+
   either = F64(@both) + F64(@only_first) + F64(@only_second)
   if either == 0.0 { return none }
   F64(@both) / either
