@@ -107,6 +107,7 @@ Where the proofs stop:
 
 ## What's only tested
 - A `Problem`'s message, and the default cost, minimum and optimism.
+- That a whole list of draws with ordinary costs is accepted. When one draw is accepted is proved.
 - That a source never looks worse than one that has less seen once and has cost more. This is tried
   on generated numbers.
 - That the advice is good. On simulated sources whose true yields are known, the estimate is within

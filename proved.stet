@@ -7,6 +7,14 @@ pub data Outcome { search: Search<Text, Text>, discoveries: List<Text> }
 
 // Records some draws in a new search, adding each source just before its first draw.
 pub fn replay(cutoff: F64, draws: [Draw]) -> Outcome fails Problem {
+  // Ordinary draws are accepted, so the claims below aren't met by refusing them all. The prover
+  // can't show that a total of any size stays finite.
+  tested claim if cutoff >= 0.0
+      and cutoff.is_finite()
+      and draws.all(draw => 1e-30 <= draw.cost <= 1e30) {
+    succeeds
+  }
+
   claim if succeeds { agrees_with(result.search, draws) }
 
   // Over the whole search, nothing is announced twice and nothing is missed.
@@ -39,6 +47,15 @@ spec fn agrees_with(search: Search<Text, Text>, draws: [Draw]) -> Bool {
           == draws.any(draw => draw.source == source and draw.items.has(item))
       }
   }
+}
+
+// The spec's rule for stopping, put in terms of the calls that a user can make.
+pub fn stops_only_when_spent(search: Search<Text, Text>, source: Text) -> Bool fails Problem {
+  claim succeeds and result
+
+  if search.advice() is not :stop or not search.sources().has(source) { return true }
+  report = search.report(source)
+  report.draws >= report.min_draws and report.optimistic_yield < search.cutoff
 }
 
 // A generic method is only proved for the types that something calls it with.
