@@ -8,6 +8,10 @@
   So of two sources with the same chance of novelty, the cheaper one comes first.
 - **May a draw be free?** Here it's refused. A free source would have an infinite optimistic yield,
   so it would be chosen forever, even if it never produced anything.
+- **Should the bonus grow when items come in clumps?** Here it doesn't. In simulations, a source of
+  single items was left while still above the cutoff 1 to 4 times in 100. With clumps of 5 it was 24
+  times, and with clumps of 20 it was 39, though seldom at twice the cutoff. The alternative is to
+  work the error out from each draw's count of items seen once, which keeps more and stops later.
 
 ## Rules that must always hold
 1. Each distinct item is credited as a discovery exactly once, to the source that produced it first.

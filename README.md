@@ -64,8 +64,11 @@ stop. So by default, a source that produces nothing is given up once it has cost
 `9 / cutoff`. A lower optimism stops sooner, and more often leaves a source that was worthwhile.
 
 The estimate assumes that a source's draws are independent and alike. It lags behind a source that
-changes, and is too hopeful of a finite one that never repeats itself. If a source's finds come in
-rare bursts, give it enough minimum draws to meet one.
+changes, and is too hopeful of a finite one that never repeats itself.
+
+The bonus also assumes that items turn up independently. It's too small for those that come in
+clumps, as a test's branches or a site's pages do, so such a source is more often left early. If its
+finds come in rare bursts, meeting one isn't enough: give it the minimum draws to meet about 15.
 
 `record` takes time in proportion to its items, `advice` to the number of sources, and `overlap` to
 the smaller source's items. Every distinct item is kept in memory, so report a hash of a large one.
@@ -110,9 +113,11 @@ Where the proofs stop:
 - That a whole list of draws with ordinary costs is accepted. When one draw is accepted is proved.
 - That a source never looks worse than one that has less seen once and has cost more. This is tried
   on generated numbers.
-- That the advice is good. On simulated sources whose true yields are known, the estimate is within
-  10% on average, at most one source in 40 is left too early, and one uneven search finds over three
-  times as much as taking turns does. That's evidence, and no guarantee for your sources.
+- That the advice is good. On four simulated sources whose true yields are known and whose items
+  turn up independently, the estimate is within 10% on average, and at most one source in 40 is left
+  too early. One uneven search finds over three times as much as taking turns does. A bursty source
+  at twice the cutoff is left at most once in 100, if its minimum covers 15 bursts. That's evidence,
+  and no guarantee for your sources.
 
 As a check on the claims themselves, searches are also compared after every call with a model that
 recounts every draw. Of 500 searches with up to eight sources, at least 75 have to meet each kind of

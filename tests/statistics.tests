@@ -88,3 +88,23 @@ test "following the advice finds far more than taking turns" {
 
   expect advised.distinct_items() > 3 * in_turn.distinct_items()
 }
+
+// Says whether a source is given up within 1,000 draws, though its yield is always twice the
+// cutoff. One draw in 20 has 20 new items, and the others have nothing.
+fn is_bursty_source_left(min_draws: Size, edit rng: random.Rng) -> Bool {
+  var search = Search<Int, Int>.new(cutoff: 0.5)
+  search.add_source(0, min_draws)
+  for turn in 0..1000 {
+    if search.advice() is :stop { return true }
+    burst = if rng.below(20) == 0 { 20 } else { 0 }
+    search.record(0, List.filled_by(burst, i => turn * 20 + i))
+  }
+
+  false
+}
+
+test "a minimum that covers 15 bursts keeps a bursty source from being left early" {
+  var rng = random.new(3), left = 0
+  for _ in 0..400 { left += Int(is_bursty_source_left(300, edit rng)) }
+  expect left <= 4
+}
