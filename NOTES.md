@@ -12,6 +12,11 @@
   single items was left while still above the cutoff 1 to 4 times in 100. With clumps of 5 it was 24
   times, and with clumps of 20 it was 39, though seldom at twice the cutoff. The alternative is to
   work the error out from each draw's count of items seen once, which keeps more and stops later.
+- **Should old finds fade?** Here they don't, as in plain Good-Turing. So a source that gives 1,000
+  new items and then runs dry gets 10,000 more draws at a cutoff of 0.1. The alternative is to count
+  only recent draws, which stops sooner but no longer counts every item that's been seen once.
+- **Should an optimism of 0 be allowed?** Here it is, and it turns off the spec's bonus. Among
+  sources with nothing seen once, the first then gets every draw. The alternative is to refuse it.
 
 ## Rules that must always hold
 1. Each distinct item is credited as a discovery exactly once, to the source that produced it first.

@@ -38,7 +38,7 @@ demo/main.stet is a longer example, which `stet run demo/main.stet` runs.
 
 | Call | What it does |
 |-|-|
-| `Search<Source, Item>.new(cutoff, optimism = 3.0)` | Starts a search. The cutoff is the lowest yield worth having, in new items per unit of cost. At 0, no source is ever given up. The optimism is from 0 to 1e12. |
+| `Search<Source, Item>.new(cutoff, optimism = 3.0)` | Starts a search. The cutoff is the lowest yield worth having, in new items per unit of cost. At 0, a search that has a source never stops. The optimism is from 0 to 1e12. |
 | `add_source(source, min_draws = 10)` | Adds a source, at any point in the search. |
 | `record(source, items, cost = 1.0)` | Records one draw, and returns the items that are new. Record empty draws too. The cost is in any one unit, and must be at least 1e-30. |
 | `advice()` | Returns `:draw(source)` or `:stop`. |
@@ -52,16 +52,19 @@ a minimum that comes from outside with `Size.of`.
 
 ## How it decides
 An item is *seen once* while exactly one draw has had it, counting all sources. A draw that lists an
-item twice has seen it once. If `k` of a source's items are seen once, its report has:
+item twice has seen it once, which is one *sighting*. If `k` of a source's items are seen once, its
+report has:
 
-    chance_of_new    = k / sightings        the Good-Turing chance that its next item is new
+    chance_of_new    = k / sightings        the Good-Turing chance that its next sighting is new
     expected_yield   = k / total cost       new items for a unit of cost
     optimistic_yield = (k + optimism * (sqrt(k) + optimism)) / total cost
 
 Sources that are short of their minimum draws come first, the least drawn of them before the others.
 Then comes the highest optimistic yield. Once all of those are below the cutoff, the advice is to
 stop. So by default, a source that produces nothing is given up once it has cost more than
-`9 / cutoff`. A lower optimism stops sooner, and more often leaves a source that was worthwhile.
+`9 / cutoff`. A lower optimism stops sooner, and more often leaves a source that was worthwhile. At an
+optimism of 0 there's no bonus, so a source with nothing seen once may never be advised again, even
+if the cutoff is 0.
 
 The estimate assumes that a source's draws are independent and alike. It lags behind a source that
 changes, and is too hopeful of a finite one that never repeats itself.
@@ -102,8 +105,9 @@ of accepted draws: what has been announced, who is credited, how often each item
 which sources have produced it all agree with that list.
 
 Where the proofs stop:
-- They're checked for sources and items that are Texts or Ints, and for the demo's variant of
-  sources. To have one checked for other types, put a claim on your own function that makes the call.
+- They're checked where sources and items are both Texts, and for the demo's variant of sources with
+  Ints for items. To have one checked for other types, put a claim on your own function that makes
+  the call.
 - Costs and estimates are 64-bit floats, and the claims are about their rounded values. So a cost
   that's less than about 1e-16 of its source's total adds nothing to that total.
 - They cover calls that return. That a count doesn't overflow 64 bits is checked at run time.

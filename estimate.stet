@@ -12,7 +12,7 @@ pub const min_cost = 1e-30
 // How many standard errors the bonus adds.
 pub type Optimism = F64 where 0.0 <= it <= max_optimism
 
-// Returns the chance that a source's next item is new, or none if it hasn't produced any.
+// Returns the chance that a source's next sighting is new, or none if it hasn't had any.
 pub fn chance_of_new(seen_once: Int, sightings: Int) -> F64? {
   if sightings == 0 { return none }
   F64(seen_once) / F64(sightings)

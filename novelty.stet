@@ -37,7 +37,7 @@ pub data Report {
   distinct_items: Size,  // These are all that it has produced, whichever source found them.
   discoveries: Int,  // These are the items that it produced before any other source did.
   seen_once: Int,  // These are its discoveries that no later draw has had, from any source.
-  chance_of_new: F64?,  // This is for its next item, and is none until it has produced one.
+  chance_of_new: F64?,  // This is for its next sighting, and is none until it has had one.
   expected_yield: F64?,  // This is in new items per unit of cost, and is none until its first draw.
   optimistic_yield: F64,  // This adds the bonus, and is infinite until its first draw.
 }
