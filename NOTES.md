@@ -1,42 +1,45 @@
 # Notes
 
 ## Open questions about the spec
-- **Is an item that one draw lists twice "seen again"?** Here it isn't: an item is seen at most once
-  in a draw. Otherwise a crawler whose pages print each link twice would have nothing seen once, and
-  would be told to stop while every page was still new.
-- **What is a yield measured in?** Here it's new items for each unit of cost, and so is the cutoff.
-  So of two sources with the same chance of novelty, the cheaper one comes first.
-- **May a draw be free?** Here it's refused. A free source would have an infinite optimistic yield,
-  so it would be chosen forever, even if it never produced anything.
-- **Should the bonus grow when items come in clumps?** Here it doesn't. In simulations, a source of
-  single items was left while still above the cutoff 1 to 4 times in 100. With clumps of 5 it was 24
-  times, and with clumps of 20 it was 39, though seldom at twice the cutoff. The alternative is to
-  work the error out from each draw's count of items seen once, which keeps more and stops later.
-- **Should old finds fade?** Here they don't, as in plain Good-Turing. So a source that gives 1,000
-  new items and then runs dry gets 10,000 more draws at a cutoff of 0.1. The alternative is to count
-  only recent draws, which stops sooner but no longer counts every item that's been seen once.
-- **Should an optimism of 0 be allowed?** Here it is, and it turns off the spec's bonus. Among
-  sources with nothing seen once, the first then gets every draw. The alternative is to refuse it.
+None.
 
 ## Rules that must always hold
 1. Each distinct item is credited as a discovery exactly once, to the source that produced it first.
 2. An item that's seen again, from any source, stops counting as seen once.
-3. I'm told to stop only when every source has had its minimum draws and its optimistic yield is
-   below the cutoff. Once that's so, I am told.
+3. I'm told to stop exactly when every source has had its minimum draws since its last fresh start,
+   and its optimistic yield is below the cutoff.
 4. My next draw goes to a source that's short of its minimum, or else to the one with the highest
    optimistic yield. It never goes to one that's no longer worthwhile.
 5. The bonus never makes a source look worse than its plain estimate.
 6. The overlap of two sources is exactly the distinct items that both have produced.
 7. A call that's refused changes nothing.
-8. Only an untried source has an infinite optimistic yield. While there's one, no other source is
-   advised beyond its minimum. The limits on optimism and cost are there to keep this true.
+8. Only an untried source, which has had no draw since its last fresh start, has an infinite
+   optimistic yield. While there's one, no other source is advised beyond its minimum. The limits on
+   optimism and cost are there to keep this true.
+9. A source's recent figures are always what a recount of its recent draws would give. Its recent
+   cost is right to within the rounding of adding up just those draws.
+10. Fading and fresh starts never make an item new again, or seen once again, and never move its
+    credit.
 
 ## Other rules
+- An item that one draw lists twice is seen once.
+- A yield is in new items per unit of cost, and so is the cutoff. A free draw is refused.
+- The bonus doesn't grow when items come in clumps. Wider ones stopped later, and cost more than
+  their extra finds were worth.
+- An optimism of 0 is allowed. An optimism above 1e12 and a cost below 1e-30 are refused.
+- Estimates, advice and stopping go by a source's recent draws. Those are all its draws since its
+  last fresh start, or the later half of them, rounded up, if it was added as fading. Being added is
+  the first fresh start. Old finds fade in no other way, and other sources' draws never age one.
+- After a fresh start a source owes its minimum draws again, and keeps its place in the order. Which
+  short source is least drawn goes by draws since then. A fresh start of an untried source changes
+  nothing, and one of an unknown source is refused.
+- Only a fading source's memory grows with its draws.
 - A tie between sources goes to the one that was added first.
-- A source with no draws has an infinite optimistic yield, so it's tried even if its minimum is 0.
+- An untried source is advised even if its minimum is 0.
 - A search with no sources advises stopping.
 - Advice binds nobody. A draw from any source is accepted at any time, even after advice to stop,
-  and it or a new source may make the search worthwhile again.
-- Asking for advice changes nothing, so it stays the same until a draw or a source is added.
+  and it, a new source or a fresh start may make the search worthwhile again.
+- Asking for advice changes nothing, so it stays the same until a draw, a new source or a fresh
+  start.
 - Discoveries are returned in the order that their draw listed them.
-- A cost that would make its source's total infinite is refused.
+- A cost that would make its source's total for the whole search infinite is refused.
