@@ -9,6 +9,10 @@ pub data Tally {
   sightings: Int = 0,  // An item counts once for each of the source's draws that had it.
   discoveries: Int = 0,
   seen_once: Int = 0,
+
+  // Entries are in the order of discovery, so its recent finds are those from this position on.
+  recent_from: Size = 0,
+  recent_seen_once: Int = 0,
 }
 
 pub type Ledger<Item: Key + Copy + Owned> {
@@ -81,6 +85,15 @@ pub fn Ledger.new() -> Ledger<Item> {
 pub fn Ledger.add_source(edit self) {
   @tallies.push(Tally {})
   @coverage.push(Set())
+}
+
+// Makes all that the source has found so far stop being recent.
+pub fn Ledger.fresh_start(edit self, source: Size) {
+  require source < @tallies.size
+
+  edit tally = @tallies[source]
+  tally.recent_from = @entries.size
+  tally.recent_seen_once = 0
 }
 
 pub fn Ledger.distinct_items(self) -> Size { @entries.size }
@@ -240,12 +253,18 @@ fn Ledger.sight(edit self, source: Size, item: Item) -> Bool {
     tally.sightings += 1
     tally.discoveries += 1
     tally.seen_once += 1
+    tally.recent_seen_once += 1
     return true
   }
 
   edit entry = @entries.value_at(position)
   if entry.last_draw == @draws { return false }  // This draw has already listed it.
-  if entry.times_seen == 1 { @tallies[entry.finder].seen_once -= 1 }
+  if entry.times_seen == 1 {
+    edit of_finder = @tallies[entry.finder]
+    of_finder.seen_once -= 1
+    if position >= of_finder.recent_from { of_finder.recent_seen_once -= 1 }
+  }
+
   entry.times_seen += 1
   entry.last_draw = @draws
   @tallies[source].sightings += 1

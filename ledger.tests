@@ -30,7 +30,8 @@ test "an item seen again from any source stops counting as seen once" {
 test "an item that one draw lists twice is seen once" {
   var ledger = two_sources()
   expect ledger.record(0, ["wren", "jay", "wren"]) == ["wren", "jay"]
-  expect ledger.tallies[0] == Tally { sightings: 2, discoveries: 2, seen_once: 2 }
+  expect ledger.tallies[0]
+    == Tally { sightings: 2, discoveries: 2, seen_once: 2, recent_seen_once: 2 }
 
   _ = ledger.record(1, ["wren", "wren"])
   expect ledger.times_seen("wren") == 2

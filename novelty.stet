@@ -7,6 +7,7 @@ must only panic explicitly
 
 import ./estimate { Optimism, min_cost }
 import ./ledger { Ledger, without_repeats }
+import ./window { Draw, Window }
 
 // Advice is asked for after every draw, so a source has many chances to look spent by bad luck. In
 // simulations, 2 left about one source in 14 while it was still above the cutoff, and 3 one in 90.
@@ -28,18 +29,42 @@ Problem is Shown {
 
 pub type Advice<Source> = draw(Source) | stop
 
-// What's known about one source.
+// What's known about one source. Its counts and cost are totals for the whole search, and its three
+// estimates come from `recent()`.
 pub data Report {
   min_draws: Size,
   draws: Int,
-  cost: F64,  // This is the total for all of its draws.
-  sightings: Int,  // An item counts once for each of its draws that had it.
-  distinct_items: Size,  // These are all that it has produced, whichever source found them.
-  discoveries: Int,  // These are the items that it produced before any other source did.
-  seen_once: Int,  // These are its discoveries that no later draw has had, from any source.
-  chance_of_new: F64?,  // This is for its next sighting, and is none until it has had one.
-  expected_yield: F64?,  // This is in new items per unit of cost, and is none until its first draw.
-  optimistic_yield: F64,  // This adds the bonus, and is infinite until its first draw.
+  cost: F64,              // This is the total for all of its draws.
+  sightings: Int,         // An item counts once for each of its draws that had it.
+  distinct_items: Size,   // These are all that it has produced, whichever source found them.
+  discoveries: Int,       // These are the items that it produced before any other source did.
+  seen_once: Int,         // These are its discoveries that no later draw has had, from any source.
+  chance_of_new: F64?,    // This is for its next sighting, and is none without a recent one.
+  expected_yield: F64?,   // This is in new items per unit of cost, and is none while it's untried.
+  optimistic_yield: F64,  // This adds the bonus, and is infinite while it's untried.
+
+  // Read this through `recent()`. It's none while every draw is recent, so that a Report which a
+  // program builds from just the fields above equals the one that a search gives.
+  recent_unless_all: Recent? = none,
+}
+
+// The figures that a source is judged by.
+pub data Recent {
+  draws_since_fresh_start: Int,  // These count toward its minimum. With none, it's untried.
+  draws: Int,
+  cost: F64,
+  sightings: Int,
+  seen_once: Int,  // One of its recent draws had these, and no other draw ever has.
+}
+
+pub fn Report.recent(self) -> Recent {
+  @recent_unless_all else Recent {
+    draws_since_fresh_start: @draws,
+    draws: @draws,
+    cost: @cost,
+    sightings: @sightings,
+    seen_once: @seen_once,
+  }
 }
 
 // The distinct items of two sources, by which of them produced each one.
@@ -65,7 +90,7 @@ pub fn Overlap.similarity(self) -> F64? {
   F64(@both) / either
 }
 
-type Effort { min_draws: Size, draws: Int = 0, cost: F64 = 0.0 }
+type Effort { min_draws: Size, draws: Int = 0, cost: F64 = 0.0, window: Window }
   where cost >= 0.0 and cost.is_finite()
 
 // A source's position in `efforts` is its number in the ledger.
@@ -140,7 +165,7 @@ pub fn Search.add_source(edit self, source: Source, min_draws: Size = 10) fails 
   claim if (old @efforts).has(source) { fails :duplicate_source } else { succeeds }
   claim if fails { identical(self, old self) }
   claim if succeeds {
-    @efforts.get(source) == Effort { min_draws, draws: 0, cost: 0.0 }
+    @efforts.get(source) == Effort { min_draws, draws: 0, cost: 0.0, window: Window.new() }
   }
 
   // It goes last, so it loses every tie, and the others keep their order and their reports.
@@ -165,8 +190,18 @@ pub fn Search.add_source(edit self, source: Source, min_draws: Size = 10) fails 
   }
 
   if @efforts.has(source) { fail :duplicate_source }
-  @efforts[source] = Effort { min_draws }
+  @efforts[source] = Effort { min_draws, window: Window.new() }
   @ledger.add_source()
+}
+
+// Says that a source has changed, so its draws so far stop being recent. It's untried until its
+// next draw, and owes its minimum draws again. Nothing that it has found is forgotten.
+pub fn Search.fresh_start(edit self, source: Source) fails Problem {
+  at = @position(source)
+  edit effort = @efforts.value_at(at)
+  if effort.window.draws == 0 { return }
+  effort.window = Window.new()
+  @ledger.fresh_start(at)
 }
 
 // Records the items that one draw produced and what it cost. Returns those that had never been seen
@@ -190,7 +225,10 @@ pub fn Search.record(
 
   // The draw and its cost are charged to this source alone.
   claim if succeeds and (old @efforts).get(source) is some(before) {
-    @efforts.get(source) == Effort { ..before, draws: before.draws + 1, cost: before.cost + cost }
+    @efforts.get(source) is some(after)
+      and after.min_draws == before.min_draws
+      and after.draws == before.draws + 1
+      and after.cost == before.cost + cost
   }
 
   claim every other: Source {
@@ -249,7 +287,11 @@ pub fn Search.record(
   if not (cost >= min_cost and (effort.cost + cost).is_finite()) { fail :bad_cost }
   effort.draws += 1
   effort.cost += cost
-  @ledger.record(at, items)
+
+  sightings_before = @ledger.tallies[at].sightings
+  discoveries = @ledger.record(at, items)
+  effort.window.add(Draw { cost, sightings: @ledger.tallies[at].sightings - sightings_before })
+  discoveries
 }
 
 // Says which source to draw from next, or that none is worthwhile any more. Sources that are short
@@ -267,13 +309,17 @@ pub fn Search.advice(self) -> Advice<Source> {
 
   // Nor is a source given up untried, even if its minimum is 0, or at all if the cutoff is 0.
   claim if result is :stop {
-    every at in 0..@efforts.size { @report_at(at).draws > 0 and @cutoff > 0.0 }
+    every at in 0..@efforts.size {
+      @report_at(at).recent().draws_since_fresh_start > 0 and @cutoff > 0.0
+    }
   }
 
   // While any source is untried, no other is drawn from beyond its minimum.
   claim if result is :draw(source) and @efforts.get(source) is some(chosen) {
     every _, other in @efforts {
-      if other.draws == 0 { chosen.draws == 0 or chosen.draws < chosen.min_draws }
+      if other.window.draws == 0 {
+        chosen.window.draws == 0 or chosen.window.draws < chosen.min_draws
+      }
     }
   }
 
@@ -296,7 +342,7 @@ spec fn Search.is_spent(self, at: Size) -> Bool {
   require at < @efforts.size
 
   report = @report_at(at)
-  report.draws >= report.min_draws and report.optimistic_yield < @cutoff
+  report.recent().draws_since_fresh_start >= report.min_draws and report.optimistic_yield < @cutoff
 }
 
 spec fn Search.is_more_deserving(self, at: Size, than: Size) -> Bool {
@@ -304,10 +350,12 @@ spec fn Search.is_more_deserving(self, at: Size, than: Size) -> Bool {
 
   one = @report_at(at)
   other = @report_at(than)
-  if other.draws < other.min_draws {
-    one.draws < one.min_draws and one.draws < other.draws
+  one_draws = one.recent().draws_since_fresh_start
+  other_draws = other.recent().draws_since_fresh_start
+  if other_draws < other.min_draws {
+    one_draws < one.min_draws and one_draws < other_draws
   } else {
-    one.draws < one.min_draws or one.optimistic_yield > other.optimistic_yield
+    one_draws < one.min_draws or one.optimistic_yield > other.optimistic_yield
   }
 }
 
@@ -387,26 +435,40 @@ fn Search.report_at(self, at: Size) -> Report {
   claim result.cost == @efforts.value_at(at).cost
   claim result.sightings == @ledger.tallies[at].sightings
 
-  // The estimates come from this source's own counts and cost, by the README's formulas.
-  spec once = F64(result.seen_once)
+  // The estimates come from this source's own recent figures, by the README's formulas.
+  spec once = F64(result.recent().seen_once)
 
   claim result.chance_of_new
-    == if result.sightings == 0 { none } else { some(once / F64(result.sightings)) }
-  claim result.expected_yield == if result.draws == 0 { none } else { some(once / result.cost) }
+    == if result.recent().sightings == 0 {
+      none
+    } else {
+      some(once / F64(result.recent().sightings))
+    }
+
+  claim result.expected_yield
+    == if result.recent().draws == 0 { none } else { some(once / result.recent().cost) }
   claim result.optimistic_yield
-    == if result.draws == 0 {
+    == if result.recent().draws == 0 {
       F64.infinity()
     } else {
-      (once + @optimism * (once.sqrt() + @optimism)) / result.cost
+      (once + @optimism * (once.sqrt() + @optimism)) / result.recent().cost
     }
 
   claim if result.expected_yield is some(expected) { result.optimistic_yield >= expected }
 
   // Infinite yields all tie, whatever their sources have found, so only an untried one has one.
-  claim result.optimistic_yield.is_finite() == (result.draws > 0)
+  claim result.optimistic_yield.is_finite() == (result.recent().draws_since_fresh_start > 0)
 
   effort = @efforts.value_at(at)
   tally = @ledger.tallies[at]
+  recent = Recent {
+    draws_since_fresh_start: effort.window.draws,
+    draws: effort.window.recent_draws(),
+    cost: effort.window.recent_cost,
+    sightings: effort.window.recent_sightings,
+    seen_once: tally.recent_seen_once,
+  }
+
   Report {
     min_draws: effort.min_draws,
     draws: effort.draws,
@@ -415,9 +477,10 @@ fn Search.report_at(self, at: Size) -> Report {
     distinct_items: @ledger.distinct_items_of(at),
     discoveries: tally.discoveries,
     seen_once: tally.seen_once,
-    chance_of_new: estimate.chance_of_new(tally.seen_once, tally.sightings),
-    expected_yield: estimate.expected_yield(tally.seen_once, effort.cost),
-    optimistic_yield: estimate.optimistic_yield(tally.seen_once, effort.cost, @optimism),
+    chance_of_new: estimate.chance_of_new(recent.seen_once, recent.sightings),
+    expected_yield: estimate.expected_yield(recent.seen_once, recent.cost),
+    optimistic_yield: estimate.optimistic_yield(recent.seen_once, recent.cost, @optimism),
+    recent_unless_all: if recent.draws == effort.draws { none } else { recent },
   }
 }
 
@@ -425,32 +488,36 @@ fn Search.least_drawn_below_minimum(self) -> Size? {
   var chosen: Size? = none, fewest = 0
   for at in 0..@efforts.size {
     invariant if chosen is some(best) {
-      best < at and @efforts.value_at(best).is_short() and fewest == @efforts.value_at(best).draws
+      best < at
+        and @efforts.value_at(best).is_short()
+        and fewest == @efforts.value_at(best).window.draws
     }
 
     invariant every earlier in 0..at {
       if @efforts.value_at(earlier).is_short() {
-        chosen is not none and fewest <= @efforts.value_at(earlier).draws
+        chosen is not none and fewest <= @efforts.value_at(earlier).window.draws
       }
     }
 
     invariant if chosen is some(best) {
       every earlier in 0..best {
-        if @efforts.value_at(earlier).is_short() { fewest < @efforts.value_at(earlier).draws }
+        if @efforts.value_at(earlier).is_short() {
+          fewest < @efforts.value_at(earlier).window.draws
+        }
       }
     }
 
     effort = @efforts.value_at(at)
-    if effort.is_short() and (chosen is none or effort.draws < fewest) {
+    if effort.is_short() and (chosen is none or effort.window.draws < fewest) {
       chosen = at
-      fewest = effort.draws
+      fewest = effort.window.draws
     }
   }
 
   chosen
 }
 
-fn Effort.is_short(self) -> Bool { @draws < @min_draws }
+fn Effort.is_short(self) -> Bool { @window.draws < @min_draws }
 
 // Returns the source with the highest optimistic yield, unless that's below the cutoff.
 fn Search.most_promising(self) -> Size? {

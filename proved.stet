@@ -55,7 +55,8 @@ pub fn stops_only_when_spent(search: Search<Text, Text>, source: Text) -> Bool f
 
   if search.advice() is not :stop or not search.sources().has(source) { return true }
   report = search.report(source)
-  report.draws >= report.min_draws and report.optimistic_yield < search.cutoff
+  report.recent().draws_since_fresh_start >= report.min_draws
+    and report.optimistic_yield < search.cutoff
 }
 
 // A generic method is only proved for the types that something calls it with.

@@ -1,5 +1,5 @@
 // Compares a Search with a model that keeps every draw, and works each answer out from scratch.
-import novelty { Advice, Overlap, Report, Search }
+import novelty { Advice, Overlap, Recent, Report, Search }
 import random
 
 type Site = Int
@@ -12,6 +12,7 @@ type Model {
   species: Size,  // Birds are numbered from 0 up to this.
   minimums: Map<Site, Size> = Map(),
   draws: List<Draw> = [],
+  started_at: Map<Site, Size> = Map(),  // How many draws came before its last fresh start.
 }
 
 fn Draw.cost(self) -> F64 { F64(@half_costs) / 2.0 }
@@ -26,12 +27,27 @@ fn Model.birds_at(self, site: Site) -> Set<Bird> {
   Set.of(@draws.filter(draw => draw.site == site).flat_map(draw => draw.birds))
 }
 
+fn Model.recent(self, site: Site) -> Recent {
+  draws = @draws[@started_at[site]..].filter(draw => draw.site == site)
+  var cost = 0.0
+  for draw in draws { cost += draw.cost() }
+
+  Recent {
+    draws_since_fresh_start: draws.size,
+    draws: draws.size,
+    cost,
+    sightings: draws.sum(draw => Set.of(draw.birds).size),
+    seen_once: Set.of(draws.flat_map(draw => draw.birds)).count(bird => @times_seen(bird) == 1),
+  }
+}
+
 fn Model.report(self, site: Site) -> Report {
   draws = @draws.filter(draw => draw.site == site)
   birds = @birds_at(site)
   sightings = draws.sum(draw => Set.of(draw.birds).size)
   seen_once = birds.count(bird => @times_seen(bird) == 1)
-  once = F64(seen_once)
+  recent = @recent(site)
+  once = F64(recent.seen_once)
   var cost = 0.0
   for draw in draws { cost += draw.cost() }
 
@@ -43,20 +59,24 @@ fn Model.report(self, site: Site) -> Report {
     distinct_items: birds.size,
     discoveries: birds.count(bird => @discoverer(bird) == site),
     seen_once,
-    chance_of_new: if birds.is_empty() { none } else { once / F64(sightings) },
-    expected_yield: if draws.is_empty() { none } else { once / cost },
-    optimistic_yield: if draws.is_empty() {
+    chance_of_new: if recent.sightings == 0 { none } else { once / F64(recent.sightings) },
+    expected_yield: if recent.draws == 0 { none } else { once / recent.cost },
+    optimistic_yield: if recent.draws == 0 {
       F64.infinity()
     } else {
-      (once + @optimism * (once.sqrt() + @optimism)) / cost
+      (once + @optimism * (once.sqrt() + @optimism)) / recent.cost
     },
+    recent_unless_all: if recent.draws == draws.size { none } else { recent },
   }
 }
 
 fn Model.advice(self) -> Advice<Site> {
   sites = @minimums.keys()
-  short = sites.filter(site => @report(site).draws < @minimums[site])
-  if short.min_by(site => @report(site).draws) is some(site) { return :draw(site) }
+  short = sites.filter(site => @recent(site).draws_since_fresh_start < @minimums[site])
+  if short.min_by(site => @recent(site).draws_since_fresh_start) is some(site) {
+    return :draw(site)
+  }
+
   if sites.all(site => @report(site).optimistic_yield < @cutoff) { return :stop }
   :draw(sites.sorted_by(site => -@report(site).optimistic_yield)[0])
 }
@@ -75,6 +95,16 @@ fn add_to_both(edit search: Search<Site, Bird>, edit model: Model, site: Site, m
   } else {
     search.add_source(site, minimum)
     model.minimums[site] = minimum
+    model.started_at[site] = model.draws.size
+  }
+}
+
+fn fresh_start_in_both(edit search: Search<Site, Bird>, edit model: Model, site: Site) {
+  if model.minimums.has(site) {
+    search.fresh_start(site)
+    model.started_at[site] = model.draws.size
+  } else {
+    expect search.fresh_start(site) fails :unknown_source
   }
 }
 
@@ -101,6 +131,7 @@ fn expect_same(search: Search<Site, Bird>, model: Model) {
 
   for site, _ in model.minimums {
     expect search.report(site) == model.report(site)
+    expect search.report(site).recent() == model.recent(site)
     for other, _ in model.minimums {
       expect search.overlap(site, other) == model.overlap(site, other)
     }
@@ -111,7 +142,7 @@ fn expect_same(search: Search<Site, Bird>, model: Model) {
 type FewSites = Int where 0 <= it < 3
 type FewBirds = Int where 0 <= it < 8
 type Small = Int where 0 <= it <= 3
-type Step = add(FewSites, Small) | draw(FewSites, List<FewBirds>, Small)
+type Step = add(FewSites, Small) | draw(FewSites, List<FewBirds>, Small) | fresh_start(FewSites)
 
 test "a search agrees with the model after every step" (
   cutoff: Small,
@@ -123,6 +154,7 @@ test "a search agrees with the model after every step" (
   for step in steps {
     match step {
       :add(site, minimum) => add_to_both(edit search, edit model, site, minimum)
+      :fresh_start(site) => fresh_start_in_both(edit search, edit model, site)
       :draw(site, birds, half_costs) => {
         record_in_both(edit search, edit model, Draw {
           site,
@@ -153,11 +185,12 @@ fn Model.situations(self) -> List<Situation> {
   :draw(site) = @advice() else return [:stop]
 
   advised = @report(site)
-  short = reports.filter(report => report.draws < report.min_draws)
+  advised_draws = advised.recent().draws_since_fresh_start
+  short = reports.filter(report => report.recent().draws_since_fresh_start < report.min_draws)
   worthwhile = reports.map(report => report.optimistic_yield).filter(value => value >= @cutoff)
   var found = List<Situation>()
   if not short.is_empty() {
-    is_tied = short.count(report => report.draws == advised.draws) > 1
+    is_tied = short.count(report => report.recent().draws_since_fresh_start == advised_draws) > 1
     if short.size > 1 {
       found.push(if is_tied { :tie_in_draws } else { :fewest_draws })
     }
@@ -166,7 +199,7 @@ fn Model.situations(self) -> List<Situation> {
     if worthwhile.any(value => value > advised.optimistic_yield) {
       found.push(:minimum_before_yield)
     }
-  } else if advised.draws > 0 {
+  } else if advised_draws > 0 {
     is_tied = worthwhile.count(value => value == advised.optimistic_yield) > 1
     if worthwhile.size > 1 {
       found.push(if is_tied { :tie_in_yield } else { :highest_yield })
@@ -179,7 +212,17 @@ fn Model.situations(self) -> List<Situation> {
 }
 
 // Takes one step that a real user might, which is usually to follow the advice.
-fn take_likely_step(edit search: Search<Site, Bird>, edit model: Model, edit rng: random.Rng) {
+fn take_likely_step(
+  edit search: Search<Site, Bird>,
+  edit model: Model,
+  do_sources_change: Bool,
+  edit rng: random.Rng,
+) {
+  if do_sources_change and rng.below(10) == 0 {
+    fresh_start_in_both(edit search, edit model, rng.below(8))
+    return
+  }
+
   sites = model.minimums.keys()
   if sites.size < 2 or rng.below(10) == 0 {
     // Sites come in any order, so that the first added isn't also the lowest.
@@ -200,6 +243,7 @@ fn take_likely_step(edit search: Search<Site, Bird>, edit model: Model, edit rng
 // It fails if a change to them or to the rules leaves a kind of decision seldom tried.
 test "longer searches agree with the model, and meet every kind of decision often" {
   set_time_limit(120s)
+  do_sources_change = each(false, true)
   var rng = random.new(1), searches_with = Map<Situation, Int>()
   for _ in 0..500 {
     var model = Model {
@@ -210,7 +254,7 @@ test "longer searches agree with the model, and meet every kind of decision ofte
 
     var search = Search<Site, Bird>.new(model.cutoff, model.optimism), met = Set<Situation>()
     for _ in 0..40 {
-      take_likely_step(edit search, edit model, edit rng)
+      take_likely_step(edit search, edit model, do_sources_change, edit rng)
       expect_same(search, model)
       met.extend(model.situations())
     }
