@@ -96,6 +96,19 @@ pub fn Ledger.fresh_start(edit self, source: Size) {
   tally.recent_seen_once = 0
 }
 
+// Makes the discoveries of the source's oldest recent draw stop being recent. They're at the
+// positions from `from` up to `until`. Each item fades at most once, which pays for this recount.
+pub fn Ledger.fade(edit self, source: Size, from: Size, until: Size) {
+  require source < @tallies.size, until <= @entries.size
+
+  edit tally = @tallies[source]
+  for position in from..until {
+    if @entries.value_at(position).times_seen == 1 { tally.recent_seen_once -= 1 }
+  }
+
+  tally.recent_from = until
+}
+
 pub fn Ledger.distinct_items(self) -> Size { @entries.size }
 
 pub fn Ledger.times_seen(self, item: Item) -> Int { @entries.get(item)?.times_seen else 0 }

@@ -7,7 +7,8 @@ must only panic explicitly
 
 import ./estimate { Optimism, min_cost }
 import ./ledger { Ledger, without_repeats }
-import ./window { Draw, Window }
+import ./queue { Draw }
+import ./window { Window }
 
 // Advice is asked for after every draw, so a source has many chances to look spent by bad luck. In
 // simulations, 2 left about one source in 14 while it was still above the cutoff, and 3 one in 90.
@@ -42,6 +43,7 @@ pub data Report {
   chance_of_new: F64?,    // This is for its next sighting, and is none without a recent one.
   expected_yield: F64?,   // This is in new items per unit of cost, and is none while it's untried.
   optimistic_yield: F64,  // This adds the bonus, and is infinite while it's untried.
+  is_fading: Bool = false,
 
   // Read this through `recent()`. It's none while every draw is recent, so that a Report which a
   // program builds from just the fields above equals the one that a search gives.
@@ -160,12 +162,13 @@ pub fn Search.new(cutoff: F64, optimism: F64 = default_optimism) -> Search<Sourc
 }
 
 // Adds a source, which may be done at any point in the search. Stopping won't be advised until it
-// has had `min_draws` draws.
-pub fn Search.add_source(edit self, source: Source, min_draws: Size = 10) fails Problem {
+// has had `min_draws` draws. A fading source is judged by just the later half of its draws.
+pub fn Search.add_source(edit self, source: Source, min_draws: Size = 10, is_fading: Bool = false)
+    fails Problem {
   claim if (old @efforts).has(source) { fails :duplicate_source } else { succeeds }
   claim if fails { identical(self, old self) }
   claim if succeeds {
-    @efforts.get(source) == Effort { min_draws, draws: 0, cost: 0.0, window: Window.new() }
+    @efforts.get(source) == Effort { min_draws, draws: 0, cost: 0.0, window: Window.new(is_fading) }
   }
 
   // It goes last, so it loses every tie, and the others keep their order and their reports.
@@ -190,7 +193,7 @@ pub fn Search.add_source(edit self, source: Source, min_draws: Size = 10) fails 
   }
 
   if @efforts.has(source) { fail :duplicate_source }
-  @efforts[source] = Effort { min_draws, window: Window.new() }
+  @efforts[source] = Effort { min_draws, window: Window.new(is_fading) }
   @ledger.add_source()
 }
 
@@ -200,7 +203,7 @@ pub fn Search.fresh_start(edit self, source: Source) fails Problem {
   at = @position(source)
   edit effort = @efforts.value_at(at)
   if effort.window.draws == 0 { return }
-  effort.window = Window.new()
+  effort.window = Window.new(effort.window.is_fading)
   @ledger.fresh_start(at)
 }
 
@@ -289,8 +292,19 @@ pub fn Search.record(
   effort.cost += cost
 
   sightings_before = @ledger.tallies[at].sightings
+  found_from = @ledger.distinct_items()
   discoveries = @ledger.record(at, items)
-  effort.window.add(Draw { cost, sightings: @ledger.tallies[at].sightings - sightings_before })
+  draw = Draw {
+    cost,
+    sightings: @ledger.tallies[at].sightings - sightings_before,
+    found_from,
+    found_until: @ledger.distinct_items(),
+  }
+
+  if effort.window.add(draw) is some(faded) {
+    @ledger.fade(at, faded.found_from, faded.found_until)
+  }
+
   discoveries
 }
 
@@ -480,6 +494,7 @@ fn Search.report_at(self, at: Size) -> Report {
     chance_of_new: estimate.chance_of_new(recent.seen_once, recent.sightings),
     expected_yield: estimate.expected_yield(recent.seen_once, recent.cost),
     optimistic_yield: estimate.optimistic_yield(recent.seen_once, recent.cost, @optimism),
+    is_fading: effort.window.is_fading,
     recent_unless_all: if recent.draws == effort.draws { none } else { recent },
   }
 }

@@ -5,7 +5,8 @@
 // has a sum from each of its draws onward, so a draw that leaves just takes its sum with it. When
 // that part runs out the newer one takes its place, so each cost is added up at most twice.
 
-pub data Draw { cost: F64, sightings: Int }
+// A draw's discoveries are the ledger's items from position `found_from` up to `found_until`.
+pub data Draw { cost: F64, sightings: Int, found_from: Size, found_until: Size }
 
 pub type Queue {
   draws: Deque<Draw>,

@@ -1,6 +1,8 @@
+fn blank(cost: F64) -> Draw { Draw { cost, sightings: 0, found_from: 0, found_until: 0 } }
+
 fn queue_of(costs: [F64]) -> Queue {
   var queue = Queue.new()
-  for cost in costs { queue.push(Draw { cost, sightings: 0 }) }
+  for cost in costs { queue.push(blank(cost)) }
   queue
 }
 
@@ -28,7 +30,7 @@ test "draws leave in order, and the cost is a recount's to within rounding" (ste
     match step {
       :push(exponent, digits) => {
         cost = F64(10).powi(exponent) * (1.0 + F64(digits) / 100.0)
-        queue.push(Draw { cost, sightings: 0 })
+        queue.push(blank(cost))
         costs.push(cost)
       }
 

@@ -1,4 +1,5 @@
 // Runs a long search to its end, and then one with many sources, and checks their totals.
+// Then gives a fading source a million draws.
 import novelty { Search }
 import random
 
@@ -35,7 +36,28 @@ fn crawl(sources: Int, pages: Int) {
 
 fn address(number: Int) -> Text { "/pages/{number}" }
 
+fn fade(draws: Int) {
+  start = Clock.monotonic()
+  var search = Search<Int, Int>.new(cutoff: 0.0)
+  search.add_source(0, is_fading: true)
+  for item in 0..draws {
+    search.record(0, [item])
+    if search.advice() != :draw(0) { panic("wrong advice") }
+  }
+
+  elapsed = Clock.monotonic() - start
+  report = search.report(0)
+  if report.seen_once != draws or report.expected_yield != 1.0 { panic("wrong report") }
+  if report.recent().draws != draws / 2 or report.recent().seen_once != draws / 2 {
+    panic("wrong recent figures")
+  }
+
+  if elapsed >= 10s { panic("too slow") }
+  Console.print("1 fading source, {draws} draws: {elapsed}")
+}
+
 fn main() {
   crawl(sources: 10, pages: 200_000)
   crawl(sources: 1000, pages: 200)
+  fade(draws: 1_000_000)
 }

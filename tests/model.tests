@@ -11,6 +11,7 @@ type Model {
   optimism: F64,
   species: Size,  // Birds are numbered from 0 up to this.
   minimums: Map<Site, Size> = Map(),
+  fading: Set<Site> = Set(),
   draws: List<Draw> = [],
   started_at: Map<Site, Size> = Map(),  // How many draws came before its last fresh start.
 }
@@ -28,12 +29,13 @@ fn Model.birds_at(self, site: Site) -> Set<Bird> {
 }
 
 fn Model.recent(self, site: Site) -> Recent {
-  draws = @draws[@started_at[site]..].filter(draw => draw.site == site)
+  since_start = @draws[@started_at[site]..].filter(draw => draw.site == site)
+  draws = since_start.last_items(since_start.size.ceil_div(if @fading.has(site) { 2 } else { 1 }))
   var cost = 0.0
   for draw in draws { cost += draw.cost() }
 
   Recent {
-    draws_since_fresh_start: draws.size,
+    draws_since_fresh_start: since_start.size,
     draws: draws.size,
     cost,
     sightings: draws.sum(draw => Set.of(draw.birds).size),
@@ -66,6 +68,7 @@ fn Model.report(self, site: Site) -> Report {
     } else {
       (once + @optimism * (once.sqrt() + @optimism)) / recent.cost
     },
+    is_fading: @fading.has(site),
     recent_unless_all: if recent.draws == draws.size { none } else { recent },
   }
 }
@@ -89,11 +92,18 @@ fn Model.overlap(self, first: Site, second: Site) -> Overlap {
   }
 }
 
-fn add_to_both(edit search: Search<Site, Bird>, edit model: Model, site: Site, minimum: Size) {
+fn add_to_both(
+  edit search: Search<Site, Bird>,
+  edit model: Model,
+  site: Site,
+  minimum: Size,
+  is_fading: Bool,
+) {
   if model.minimums.has(site) {
-    expect search.add_source(site, minimum) fails :duplicate_source
+    expect search.add_source(site, minimum, is_fading) fails :duplicate_source
   } else {
-    search.add_source(site, minimum)
+    search.add_source(site, minimum, is_fading)
+    if is_fading { model.fading.add(site) }
     model.minimums[site] = minimum
     model.started_at[site] = model.draws.size
   }
@@ -142,7 +152,11 @@ fn expect_same(search: Search<Site, Bird>, model: Model) {
 type FewSites = Int where 0 <= it < 3
 type FewBirds = Int where 0 <= it < 8
 type Small = Int where 0 <= it <= 3
-type Step = add(FewSites, Small) | draw(FewSites, List<FewBirds>, Small) | fresh_start(FewSites)
+
+type Step =
+  | add(FewSites, Small, Bool)
+  | draw(FewSites, List<FewBirds>, Small)
+  | fresh_start(FewSites)
 
 test "a search agrees with the model after every step" (
   cutoff: Small,
@@ -153,7 +167,8 @@ test "a search agrees with the model after every step" (
   var search = Search<Site, Bird>.new(model.cutoff, model.optimism)
   for step in steps {
     match step {
-      :add(site, minimum) => add_to_both(edit search, edit model, site, minimum)
+      :add(site, minimum, is_fading) =>
+        add_to_both(edit search, edit model, site, minimum, is_fading)
       :fresh_start(site) => fresh_start_in_both(edit search, edit model, site)
       :draw(site, birds, half_costs) => {
         record_in_both(edit search, edit model, Draw {
@@ -225,8 +240,10 @@ fn take_likely_step(
 
   sites = model.minimums.keys()
   if sites.size < 2 or rng.below(10) == 0 {
+    is_fading = do_sources_change and rng.below(2) == 0
+
     // Sites come in any order, so that the first added isn't also the lowest.
-    add_to_both(edit search, edit model, rng.below(8), rng.below(5))
+    add_to_both(edit search, edit model, rng.below(8), rng.below(5), is_fading)
     return
   }
 
