@@ -5,26 +5,67 @@
 // has a sum from each of its draws onward, so a draw that leaves just takes its sum with it. When
 // that part runs out the newer one takes its place, so each cost is added up at most twice.
 
+import ./estimate { min_cost }
+
 // A draw's discoveries are the ledger's items from position `found_from` up to `found_until`.
 pub data Draw { cost: F64, sightings: Int, found_from: Size, found_until: Size }
+
+// These two add up the costs of some draws, in opposite orders.
+pub spec fn cost_forward(draws: [Draw]) -> F64 {
+  claim if draws.all(draw => draw.cost >= min_cost) { draws.is_empty() or result >= min_cost }
+
+  last = draws.last() else return 0.0
+  cost_forward(draws[..draws.size - 1]) + last.cost
+}
+
+pub spec fn cost_backward(draws: [Draw]) -> F64 {
+  claim if draws.all(draw => draw.cost >= min_cost) { draws.is_empty() or result >= min_cost }
+
+  first = draws.first() else return 0.0
+  cost_backward(draws[1..]) + first.cost
+}
+
+// Says whether a cost comes from adding up just these draws, each of them once.
+pub spec fn is_cost_of(cost: F64, draws: [Draw]) -> Bool {
+  any split in 0..=draws.size {
+    cost == min(cost_backward(draws[..split]) + cost_forward(draws[split..]), F64.max_value())
+  }
+}
 
 pub type Queue {
   draws: Deque<Draw>,
   older_costs: List<F64>,  // The last of these starts at the oldest draw.
   newer_cost: F64,
 }
+  claim every draw in @draws.items() { draw.cost >= min_cost }
+  claim @older_costs.size <= @draws.items().size
+  claim every at, cost in @older_costs {
+    cost == cost_backward(@draws.items()[@older_costs.size - 1 - at..@older_costs.size])
+  }
+
+  claim @newer_cost == cost_forward(@draws.items()[@older_costs.size..])
+
+// Returns the draws, oldest first.
+pub spec fn Queue.items(self) -> [Draw] { @draws.items() }
 
 pub fn Queue.new() -> Queue { Queue { draws: Deque(), older_costs: [], newer_cost: 0.0 } }
 
 pub fn Queue.size(self) -> Size { @draws.size }
 
 pub fn Queue.cost(self) -> F64 {
+  claim is_cost_of(result, @items())
+  claim result.is_finite() and if @size() == 0 { result == 0.0 } else { result >= min_cost }
+
   // A search only accepts costs whose total is finite when they're added up in order. In another
   // order, a total that's within rounding of the largest float can round up to infinity.
   min((@older_costs.last() else 0.0) + @newer_cost, F64.max_value())
 }
 
 pub fn Queue.push(edit self, draw: Draw) {
+  require draw.cost >= min_cost
+
+  claim identical(@items(), (old self).items() + [draw])
+
   @draws.push_back(draw)
   @newer_cost += draw.cost
 }
@@ -33,9 +74,17 @@ pub fn Queue.push(edit self, draw: Draw) {
 pub fn Queue.pop(edit self) -> Draw {
   require @size() > 0
 
+  claim identical([result] + @items(), (old self).items())
+
   if @older_costs.is_empty() {
     var cost = 0.0
     for at in reverse 0..@draws.size {
+      invariant @older_costs.size == @draws.size - at
+        and cost == cost_backward(@draws.items()[at..])
+      invariant every earlier, sum in @older_costs {
+        sum == cost_backward(@draws.items()[@draws.size - 1 - earlier..])
+      }
+
       cost += @draws[at].cost
       @older_costs.push(cost)
     }

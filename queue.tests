@@ -29,7 +29,8 @@ test "draws leave in order, and the cost is a recount's to within rounding" (ste
   for step in steps {
     match step {
       :push(exponent, digits) => {
-        cost = F64(10).powi(exponent) * (1.0 + F64(digits) / 100.0)
+        // The lowest power rounds to just below the least cost that a search accepts.
+        cost = max(F64(10).powi(exponent), min_cost) * (1.0 + F64(digits) / 100.0)
         queue.push(blank(cost))
         costs.push(cost)
       }
