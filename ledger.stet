@@ -45,8 +45,13 @@ pub type Ledger<Item: Key + Copy + Owned> {
   // The running counts are always what a count from scratch would give.
   claim every source, tally in @tallies { tally.discoveries == @count_found(source) }
   claim every source, tally in @tallies { tally.seen_once == @count_seen_once(source) }
+  claim every tally in @tallies { tally.recent_from <= @entries.size }
+  claim every source, tally in @tallies {
+    tally.recent_seen_once == @count_seen_once_from(source, tally.recent_from)
+  }
 
   claim every tally in @tallies { 0 <= tally.seen_once <= tally.discoveries <= tally.sightings }
+  claim every tally in @tallies { 0 <= tally.recent_seen_once }
   claim @tallies.sum(tally => tally.discoveries) == @entries.size
 
 pub spec fn Ledger.count_found(self, source: Int) -> Int {
@@ -55,6 +60,18 @@ pub spec fn Ledger.count_found(self, source: Int) -> Int {
 
 pub spec fn Ledger.count_seen_once(self, source: Int) -> Int {
   @entries.values().count(entry => entry.finder == source and entry.times_seen == 1)
+}
+
+pub spec fn Ledger.count_seen_once_from(self, source: Int, position: Int) -> Int {
+  require 0 <= position <= @entries.size
+
+  @entries.values()[position..].count(entry => entry.finder == source and entry.times_seen == 1)
+}
+
+pub spec fn Ledger.is_recent_find(self, source: Int, position: Int) -> Bool {
+  0 <= source < @tallies.size
+    and @tallies[source].recent_from <= position < @entries.size
+    and @entries.value_at(position).finder == source
 }
 
 pub spec fn Ledger.has_produced(self, source: Int, item: Item) -> Bool {
@@ -100,12 +117,26 @@ pub fn Ledger.fresh_start(edit self, source: Size) {
 // positions from `from` up to `until`. Each item fades at most once, which pays for this recount.
 pub fn Ledger.fade(edit self, source: Size, from: Size, until: Size) {
   require source < @tallies.size, until <= @entries.size
-
-  edit tally = @tallies[source]
-  for position in from..until {
-    if @entries.value_at(position).times_seen == 1 { tally.recent_seen_once -= 1 }
+  proved require @tallies[source].recent_from <= from <= until
+  proved require every position in 0..until {
+    @is_recent_find(source, position) == (position >= from)
   }
 
+  claim identical(@entries, old @entries) and identical(@coverage, old @coverage)
+  claim @tallies.size == old @tallies.size and @tallies[source].recent_from == until
+  claim @tallies[source].sightings == (old @tallies)[source].sightings
+  claim every other, tally in @tallies { other == source or tally == (old @tallies)[other] }
+
+  var faded = 0
+  for position in from..until {
+    invariant faded == @entries.values()[from..position]
+      .count(entry => entry.finder == source and entry.times_seen == 1)
+
+    if @entries.value_at(position).times_seen == 1 { faded += 1 }
+  }
+
+  edit tally = @tallies[source]
+  tally.recent_seen_once -= faded
   tally.recent_from = until
 }
 
@@ -175,6 +206,18 @@ pub fn Ledger.record(edit self, source: Size, items: [Item]) -> List<Item> {
     }
   }
 
+  // Its discoveries take the next positions, and are all that's added to any source's recent finds.
+  claim @items() == (old self).items() + result
+  claim every at, tally in @tallies { tally.recent_from == (old @tallies)[at].recent_from }
+  claim every position in 0..@entries.size {
+    @entries.value_at(position).finder
+      == if position < old @entries.size {
+        (old @entries).value_at(position).finder
+      } else {
+        source
+      }
+  }
+
   claim result == without_repeats(items).filter(item => (old self).times_seen(item) == 0)
   claim every producer, tally in @tallies {
     tally.sightings
@@ -205,6 +248,20 @@ pub fn Ledger.record(edit self, source: Size, items: [Item]) -> List<Item> {
           == ((old self).has_produced(producer, other)
             or (producer == source and items[..at].has(other)))
       }
+    }
+
+    invariant @items() == (old self).items() + discoveries
+    invariant every producer, tally in @tallies {
+      tally.recent_from == (old @tallies)[producer].recent_from
+    }
+
+    invariant every position in 0..@entries.size {
+      @entries.value_at(position).finder
+        == if position < old @entries.size {
+          (old @entries).value_at(position).finder
+        } else {
+          source
+        }
     }
 
     invariant discoveries
@@ -257,6 +314,13 @@ fn Ledger.sight(edit self, source: Size, item: Item) -> Bool {
     tally.sightings
       == (old @tallies)[producer].sightings
         + Int(producer == source and not (old self).is_in_current_draw(item))
+  }
+
+  claim @items() == if result { (old self).items() + [item] } else { (old self).items() }
+  claim every at, tally in @tallies { tally.recent_from == (old @tallies)[at].recent_from }
+  claim every at in 0..@entries.size {
+    @entries.value_at(at).finder
+      == if at < old @entries.size { (old @entries).value_at(at).finder } else { source }
   }
 
   position = @entries.position(item) else {

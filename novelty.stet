@@ -6,7 +6,7 @@ pub module
 must only panic explicitly
 
 import ./estimate { Optimism, min_cost }
-import ./ledger { Ledger, without_repeats }
+import ./ledger { Ledger, Tally, without_repeats }
 import ./queue { Draw }
 import ./window { Window }
 
@@ -94,6 +94,20 @@ pub fn Overlap.similarity(self) -> F64? {
 
 type Effort { min_draws: Size, draws: Int = 0, cost: F64 = 0.0, window: Window }
   where cost >= 0.0 and cost.is_finite()
+  claim @window.draws <= @draws
+  claim @window.is_fading or @window.recent_cost <= @cost
+  claim if @window.recent().size == @draws { @window.recent_cost == @cost }
+
+// Charges a draw to the source, and returns the one that has stopped being recent, if any has.
+fn Effort.add(edit self, draw: Draw) -> Draw? {
+  proved require @window.can_add(draw), (@cost + draw.cost).is_finite()
+
+  claim @cost == old @cost + draw.cost
+
+  @draws += 1
+  @cost += draw.cost
+  @window.add(draw)
+}
 
 // A source's position in `efforts` is its number in the ledger.
 pub type Search<Source: Key + Copy + Owned, Item: Key + Copy + Owned> {
@@ -107,8 +121,35 @@ pub type Search<Source: Key + Copy + Owned, Item: Key + Copy + Owned> {
     effort.draws >= 0
       and if effort.draws == 0 { effort.cost == 0.0 } else { effort.cost >= min_cost }
   }
+
+  // The recent figures never exceed the totals, and equal them while every draw is recent.
+  claim every at in 0..@efforts.size { @efforts.value_at(at).fits(@ledger.tallies[at]) }
+
+  // The ledger takes as recent just the finds of the draws that a source's window does.
+  claim every at in 0..@efforts.size { is_in_step(@efforts.value_at(at).window, @ledger, at) }
+
   claim @cutoff >= 0.0 and @cutoff.is_finite()
   claim every method { @cutoff == old @cutoff and @optimism == old @optimism }
+
+spec fn Effort.fits(self, tally: Tally) -> Bool {
+  @window.recent_sightings <= tally.sightings
+    and if @window.recent().size == @draws {
+      @window.recent_sightings == tally.sightings and tally.recent_from == 0
+    }
+}
+
+spec fn is_in_step<Item: Key + Copy + Owned>(
+  window: Window,
+  ledger: Ledger<Item>,
+  at: Int,
+) -> Bool {
+  0 <= at < ledger.tallies.size
+    and every draw in window.history { draw.found_until <= ledger.distinct_items() }
+    and every draw in window.recent() { draw.found_from >= ledger.tallies[at].recent_from }
+    and every position: Size {
+      window.has_found(position) == ledger.is_recent_find(at, position)
+    }
+}
 
 // Returns every item that has been seen, once each. A count of these is a count from scratch.
 pub spec fn Search.items(self) -> List<Item> {
@@ -168,7 +209,10 @@ pub fn Search.add_source(edit self, source: Source, min_draws: Size = 10, is_fad
   claim if (old @efforts).has(source) { fails :duplicate_source } else { succeeds }
   claim if fails { identical(self, old self) }
   claim if succeeds {
-    @efforts.get(source) == Effort { min_draws, draws: 0, cost: 0.0, window: Window.new(is_fading) }
+    identical(
+      @efforts.get(source),
+      some(Effort { min_draws, draws: 0, cost: 0.0, window: Window.new(is_fading) }),
+    )
   }
 
   // It goes last, so it loses every tie, and the others keep their order and their reports.
@@ -288,8 +332,6 @@ pub fn Search.record(
   at = @position(source)
   edit effort = @efforts.value_at(at)
   if not (cost >= min_cost and (effort.cost + cost).is_finite()) { fail :bad_cost }
-  effort.draws += 1
-  effort.cost += cost
 
   sightings_before = @ledger.tallies[at].sightings
   found_from = @ledger.distinct_items()
@@ -301,7 +343,19 @@ pub fn Search.record(
     found_until: @ledger.distinct_items(),
   }
 
-  if effort.window.add(draw) is some(faded) {
+  prove is_in_step((old @efforts).value_at(at).window, old @ledger, at)
+  prove every earlier in effort.window.recent() {
+    earlier.found_from >= @ledger.tallies[at].recent_from
+  }
+
+  prove draw.found_from >= @ledger.tallies[at].recent_from
+  prove every position: Size {
+    @ledger.is_recent_find(at, position)
+      == (effort.window.has_found(position) or draw.has_found(position))
+  }
+
+  if effort.add(draw) is some(faded) {
+    prove effort.window.recent().size < effort.draws
     @ledger.fade(at, faded.found_from, faded.found_until)
   }
 
@@ -475,6 +529,11 @@ fn Search.report_at(self, at: Size) -> Report {
 
   effort = @efforts.value_at(at)
   tally = @ledger.tallies[at]
+  prove if tally.recent_from == 0 { tally.recent_seen_once == tally.seen_once }
+  prove if effort.window.recent().size == effort.draws {
+    effort.window.recent_sightings == tally.sightings and tally.recent_from == 0
+  }
+
   recent = Recent {
     draws_since_fresh_start: effort.window.draws,
     draws: effort.window.recent_draws(),

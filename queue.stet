@@ -10,6 +10,8 @@ import ./estimate { min_cost }
 // A draw's discoveries are the ledger's items from position `found_from` up to `found_until`.
 pub data Draw { cost: F64, sightings: Int, found_from: Size, found_until: Size }
 
+pub spec fn Draw.has_found(self, position: Int) -> Bool { @found_from <= position < @found_until }
+
 // These two add up the costs of some draws, in opposite orders.
 pub spec fn cost_forward(draws: [Draw]) -> F64 {
   claim if draws.all(draw => draw.cost >= min_cost) { draws.is_empty() or result >= min_cost }
