@@ -7,8 +7,10 @@ must only panic explicitly
 
 import ./estimate { Optimism, min_cost }
 import ./ledger { Ledger, Tally, without_repeats }
-import ./queue { Draw }
+import ./queue { Draw, cost_backward, cost_forward, is_cost_of }
 import ./window { Window }
+
+part proofs/recounting
 
 // Advice is asked for after every draw, so a source has many chances to look spent by bad luck. In
 // simulations, 2 left about one source in 14 while it was still above the cutoff, and 3 one in 90.
@@ -151,7 +153,8 @@ spec fn is_in_step<Item: Key + Copy + Owned>(
     }
 }
 
-// Returns every item that has been seen, once each. A count of these is a count from scratch.
+// Returns every item that has been seen, once each, in the order of discovery. A count of these is
+// a count from scratch.
 pub spec fn Search.items(self) -> List<Item> {
   claim result.all_distinct(item => item)
   claim every item: Item { result.has(item) == (@times_seen(item) > 0) }
@@ -170,6 +173,20 @@ pub spec fn Search.items(self) -> List<Item> {
 // `record` are what tie this to the draws.
 pub spec fn Search.has_produced(self, source: Source, item: Item) -> Bool {
   @efforts.position(source) is some(at) and @ledger.has_produced(at, item)
+}
+
+// Returns the source's draws since its last fresh start. The claims of `add_source`, `fresh_start`
+// and `record` are what tie this to the calls.
+spec fn Search.history(self, source: Source) -> [Draw] {
+  effort = @efforts.get(source) else return []
+  effort.window.history
+}
+
+// Returns the later half of those, rounded up, if the source is fading, and otherwise all of them.
+spec fn Search.recent_draws(self, source: Source) -> [Draw] {
+  effort = @efforts.get(source) else return []
+  draws = @history(source)
+  if effort.window.is_fading { draws[draws.size - (draws.size + 1) / 2..] } else { draws }
 }
 
 // Starts a search that has no sources yet. `cutoff` is the lowest yield that's worth having, in new
@@ -229,6 +246,8 @@ pub fn Search.add_source(edit self, source: Source, min_draws: Size = 10, is_fad
       and @discoverer(item) == (old self).discoverer(item)
   }
 
+  claim @items() == (old self).items()
+
   // The new source has produced nothing, and the others keep their items.
   claim every producer: Source {
     every item: Item {
@@ -244,6 +263,44 @@ pub fn Search.add_source(edit self, source: Source, min_draws: Size = 10, is_fad
 // Says that a source has changed, so its draws so far stop being recent. It's untried until its
 // next draw, and owes its minimum draws again. Nothing that it has found is forgotten.
 pub fn Search.fresh_start(edit self, source: Source) fails Problem {
+  claim if (old @efforts).has(source) { succeeds } else { fails :unknown_source }
+  claim if fails or (old self).history(source).is_empty() { identical(self, old self) }
+  claim @history(source).is_empty()
+
+  // It keeps its place, its settings and its totals, and no other source's report changes.
+  claim @sources() == (old self).sources()
+  claim every at, other in @sources() {
+    after = @report_at(at)
+    before = (old self).report_at(at)
+    if other == source {
+      after.min_draws == before.min_draws
+        and after.is_fading == before.is_fading
+        and after.draws == before.draws
+        and after.cost == before.cost
+        and after.sightings == before.sightings
+        and after.seen_once == before.seen_once
+    } else {
+      identical(after, before)
+    }
+  }
+
+  claim every other: Source {
+    other == source or identical(@efforts.get(other), (old @efforts).get(other))
+  }
+
+  // No item becomes new again or seen once again, and no credit moves.
+  claim @items() == (old self).items()
+  claim every item: Item {
+    @times_seen(item) == (old self).times_seen(item)
+      and @discoverer(item) == (old self).discoverer(item)
+  }
+
+  claim every producer: Source {
+    every item: Item {
+      @has_produced(producer, item) == (old self).has_produced(producer, item)
+    }
+  }
+
   at = @position(source)
   edit effort = @efforts.value_at(at)
   if effort.window.draws == 0 { return }
@@ -274,6 +331,7 @@ pub fn Search.record(
   claim if succeeds and (old @efforts).get(source) is some(before) {
     @efforts.get(source) is some(after)
       and after.min_draws == before.min_draws
+      and after.window.is_fading == before.window.is_fading
       and after.draws == before.draws + 1
       and after.cost == before.cost + cost
   }
@@ -283,6 +341,17 @@ pub fn Search.record(
   }
 
   claim @sources() == (old self).sources()
+
+  // It joins the source's history, with just its own cost, sightings and discoveries.
+  claim if succeeds { @items() == (old self).items() + result }
+  claim if succeeds {
+    @history(source).last() is some(latest)
+      and identical(@history(source), (old self).history(source) + [latest])
+      and latest.cost == cost
+      and latest.sightings == without_repeats(items).size
+      and latest.found_from == (old self).items().size
+      and latest.found_until == @items().size
+  }
 
   // Each item of the draw has been seen one more time, whichever source saw it before.
   claim if succeeds {
@@ -445,6 +514,39 @@ pub fn Search.report(self, source: Source) -> Report fails Problem {
   claim if succeeds {
     result.seen_once
       == @items().count(item => @has_produced(source, item) and @times_seen(item) == 1)
+  } by {
+    recount_seen_once(self, source)
+  }
+
+  // Its recent figures are a recount of its recent draws. An item that just one draw has had is one
+  // of that draw's discoveries.
+  spec recent = @recent_draws(source)
+
+  claim if succeeds {
+    result.recent().draws_since_fresh_start == @history(source).size
+  }
+
+  claim if succeeds { result.recent().draws == recent.size }
+  claim if succeeds {
+    result.recent().sightings == recent.sum(draw => draw.sightings)
+  }
+
+  claim if succeeds { is_cost_of(result.recent().cost, recent) } by {
+    recount_recent_cost(self, source)
+  }
+
+  claim if succeeds {
+    result.recent().seen_once == range_list(0, @items().size).count(
+      position => @times_seen(@items()[position]) == 1
+        and recent.any(draw => draw.has_found(position))
+    )
+  } by {
+    recount_recent_seen_once(self, source)
+  }
+
+  // A source that doesn't fade and has lost no draws to a fresh start is judged by its totals.
+  claim if succeeds and not result.is_fading and @history(source).size == result.draws {
+    result.recent_unless_all is none
   }
 
   @report_at(@position(source))
@@ -503,6 +605,15 @@ fn Search.report_at(self, at: Size) -> Report {
   claim result.cost == @efforts.value_at(at).cost
   claim result.sightings == @ledger.tallies[at].sightings
 
+  spec window = @efforts.value_at(at).window
+
+  claim result.is_fading == window.is_fading
+  claim result.recent().draws_since_fresh_start == window.draws
+  claim result.recent().draws == window.recent().size
+  claim result.recent().cost == window.recent_cost
+  claim result.recent().sightings == window.recent_sightings
+  claim result.recent().seen_once == @ledger.tallies[at].recent_seen_once
+
   // The estimates come from this source's own recent figures, by the README's formulas.
   spec once = F64(result.recent().seen_once)
 
@@ -526,6 +637,7 @@ fn Search.report_at(self, at: Size) -> Report {
 
   // Infinite yields all tie, whatever their sources have found, so only an untried one has one.
   claim result.optimistic_yield.is_finite() == (result.recent().draws_since_fresh_start > 0)
+  claim (result.recent().draws > 0) == (result.recent().draws_since_fresh_start > 0)
 
   effort = @efforts.value_at(at)
   tally = @ledger.tallies[at]

@@ -59,6 +59,16 @@ pub fn stops_only_when_spent(search: Search<Text, Text>, source: Text) -> Bool f
     and report.optimistic_yield < search.cutoff
 }
 
+// A source that has had a fresh start is never given up before it has been tried again.
+pub fn advice_after_fresh_start(take search: Search<Text, Text>, source: Text) -> Advice<Text>
+    fails Problem {
+  claim succeeds == (old search).sources().has(source)
+  claim if succeeds { result is not :stop }
+
+  search.fresh_start(source)
+  search.advice()
+}
+
 // A generic method is only proved for the types that something calls it with.
 pub fn read_all(
   search: Search<Text, Text>,

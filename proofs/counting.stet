@@ -38,3 +38,23 @@ proof fn count_in_range(size: Int, positions: [Size], is_wanted: fn(Size) -> Boo
     at => rest.any(position => position == at and is_wanted(position)),
   )
 }
+
+// The running count of a source's recent finds that are seen once is a count of their positions.
+pub proof fn Ledger.recount_recent(self, source: Size) {
+  require source < @tallies.size
+
+  claim @tallies[source].recent_seen_once == range_list(0, @items().size)
+    .count(position => @times_seen(@items()[position]) == 1 and @is_recent_find(source, position))
+
+  from = @tallies[source].recent_from
+  prove every position in 0..@entries.size {
+    @times_seen(@items()[position]) == @entries.value_at(position).times_seen
+  }
+
+  prove range_list(0, from)
+      .count(position => @times_seen(@items()[position]) == 1 and @is_recent_find(source, position))
+    == 0
+  prove range_list(from, @entries.size)
+      .count(position => @times_seen(@items()[position]) == 1 and @is_recent_find(source, position))
+    == @count_seen_once_from(source, from)
+}
