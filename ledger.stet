@@ -346,5 +346,24 @@ fn Ledger.sight(edit self, source: Size, item: Item) -> Bool {
   entry.last_draw = @draws
   @tallies[source].sightings += 1
   if source != entry.finder { @coverage[source].add(position) }
+
+  // Just this entry has changed, so each recent count differs by at most this item.
+  prove every producer, tally in @tallies {
+    @count_seen_once_from(producer, tally.recent_from)
+      == (old self).count_seen_once_from(producer, tally.recent_from) - Int(
+        position >= tally.recent_from
+          and (old @entries).value_at(position).finder == producer
+          and (old @entries).value_at(position).times_seen == 1
+      )
+  } by {
+    seen_once_after_edit(
+      (old @entries).values(),
+      @entries.values(),
+      position,
+      producer,
+      tally.recent_from,
+    )
+  }
+
   false
 }

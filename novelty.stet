@@ -412,6 +412,7 @@ pub fn Search.record(
     found_until: @ledger.distinct_items(),
   }
 
+  // The ledger now takes this draw's finds as recent too, so the window has to catch up.
   prove is_in_step((old @efforts).value_at(at).window, old @ledger, at)
   prove every earlier in effort.window.recent() {
     earlier.found_from >= @ledger.tallies[at].recent_from
@@ -641,6 +642,8 @@ fn Search.report_at(self, at: Size) -> Report {
 
   effort = @efforts.value_at(at)
   tally = @ledger.tallies[at]
+
+  // While every draw is recent, the totals can stand in for the recent figures.
   prove if tally.recent_from == 0 { tally.recent_seen_once == tally.seen_once }
   prove if effort.window.recent().size == effort.draws {
     effort.window.recent_sightings == tally.sightings and tally.recent_from == 0
@@ -653,6 +656,9 @@ fn Search.report_at(self, at: Size) -> Report {
     sightings: effort.window.recent_sightings,
     seen_once: tally.recent_seen_once,
   }
+
+  // The chance isn't NaN, so it equals its formula.
+  prove if recent.sightings != 0 { not (F64(recent.seen_once) / F64(recent.sightings)).is_nan() }
 
   Report {
     min_draws: effort.min_draws,

@@ -47,9 +47,6 @@ pub proof fn Ledger.recount_recent(self, source: Size) {
     .count(position => @times_seen(@items()[position]) == 1 and @is_recent_find(source, position))
 
   from = @tallies[source].recent_from
-  prove every position in 0..@entries.size {
-    @times_seen(@items()[position]) == @entries.value_at(position).times_seen
-  }
 
   prove range_list(0, from)
       .count(position => @times_seen(@items()[position]) == 1 and @is_recent_find(source, position))
@@ -57,4 +54,27 @@ pub proof fn Ledger.recount_recent(self, source: Size) {
   prove range_list(from, @entries.size)
       .count(position => @times_seen(@items()[position]) == 1 and @is_recent_find(source, position))
     == @count_seen_once_from(source, from)
+}
+
+// Seeing an item again takes it out of the counts that it was in, and changes no other.
+proof fn seen_once_after_edit(before: [Entry], after: [Entry], at: Int, source: Int, from: Int) {
+  require after.size == before.size, 0 <= at < before.size, 0 <= from <= before.size
+  require after[at].times_seen != 1,
+    every other in 0..before.size { other == at or after[other] == before[other] }
+
+  claim after[from..].count(entry => entry.finder == source and entry.times_seen == 1)
+    == before[from..].count(entry => entry.finder == source and entry.times_seen == 1)
+      - Int(at >= from and before[at].finder == source and before[at].times_seen == 1)
+
+  if at < from {
+    prove after[from..] == before[from..]
+  } else {
+    prove after[from..] == before[from..].with_item_at(at - from, after[at])
+    count_with(
+      before[from..],
+      at - from,
+      after[at],
+      entry => entry.finder == source and entry.times_seen == 1,
+    )
+  }
 }

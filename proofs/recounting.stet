@@ -23,7 +23,6 @@ proof fn recount_recent_cost<Source: Key + Copy + Owned, Item: Key + Copy + Owne
   }
 
   effort = search.efforts.get(source) else return
-  prove identical(recent, effort.window.recent())
 
   // A source that doesn't fade adds up all its costs in order.
   prove if not effort.window.is_fading {
@@ -46,7 +45,6 @@ proof fn recount_recent_seen_once<Source: Key + Copy + Owned, Item: Key + Copy +
   }
 
   at = search.efforts.position(source) else return
-  prove identical(recent, search.efforts.value_at(at).window.recent())
   search.ledger.recount_recent(at)
   prove every position in 0..search.items().size {
     recent.any(draw => draw.has_found(position)) == search.ledger.is_recent_find(at, position)
