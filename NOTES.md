@@ -1,7 +1,10 @@
 # Notes
 
 ## Open questions about the spec
-None.
+- **May a Report gain fields, if existing programs must need no change?** Here it gains two, since it
+  has to say more. A program that reads, builds or compares Reports is unaffected. But one that
+  prints a whole Report sees the new fields, and a pattern that lists every field needs a `..`. The
+  alternative is to give the recent figures by a call of their own.
 
 ## Rules that must always hold
 1. Each distinct item is credited as a discovery exactly once, to the source that produced it first.

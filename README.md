@@ -39,10 +39,11 @@ demo/main.stet is a longer example, which `stet run demo/main.stet` runs.
 | Call | What it does |
 |-|-|
 | `Search<Source, Item>.new(cutoff, optimism = 3.0)` | Starts a search. The cutoff is the lowest yield worth having, in new items per unit of cost. At 0, a search that has a source never stops. The optimism is from 0 to 1e12. |
-| `add_source(source, min_draws = 10)` | Adds a source, at any point in the search. |
+| `add_source(source, min_draws = 10, is_fading = false)` | Adds a source, at any point in the search. A fading one is judged by the later half of its draws. |
+| `fresh_start(source)` | Says that a source has changed, so that it's judged by its draws from now on. |
 | `record(source, items, cost = 1.0)` | Records one draw, and returns the items that are new. Record empty draws too. The cost is in any one unit, and must be at least 1e-30. |
 | `advice()` | Returns `:draw(source)` or `:stop`. |
-| `report(source)` | Returns a source's counts and estimates. |
+| `report(source)` | Returns a source's totals for the whole search, its estimates, and whether it `is_fading`. Its `recent()` has the `draws`, `cost`, `sightings` and `seen_once` that the estimates come from, and the `draws_since_fresh_start`. |
 | `overlap(first, second)` | Counts the distinct items that `both` have produced, `only_first` and `only_second`. Its `similarity()` is the share that both have. |
 | `sources()`, `distinct_items()`, `times_seen(item)`, `discoverer(item)` | Say what has been added and found. |
 
@@ -52,30 +53,57 @@ a minimum that comes from outside with `Size.of`.
 
 ## How it decides
 An item is *seen once* while exactly one draw has had it, counting all sources. A draw that lists an
-item twice has seen it once, which is one *sighting*. If `k` of a source's items are seen once, its
-report has:
+item twice has seen it once, which is one *sighting*. A source is judged by its *recent draws*, which
+are all its draws unless it fades or has had a fresh start. If they had `k` items that are seen once,
+its report has:
 
-    chance_of_new    = k / sightings        the Good-Turing chance that its next sighting is new
-    expected_yield   = k / total cost       new items for a unit of cost
-    optimistic_yield = (k + optimism * (sqrt(k) + optimism)) / total cost
+    chance_of_new    = k / recent sightings   the Good-Turing chance that its next sighting is new
+    expected_yield   = k / recent cost        new items for a unit of cost
+    optimistic_yield = (k + optimism * (sqrt(k) + optimism)) / recent cost
+
+With no recent sighting there's no chance to report. With no recent draw the source is *untried*: it
+has no expected yield, and its optimistic yield is infinite.
 
 Sources that are short of their minimum draws come first, the least drawn of them before the others.
 Then comes the highest optimistic yield. Once all of those are below the cutoff, the advice is to
-stop. So by default, a source that produces nothing is given up once it has cost more than
-`9 / cutoff`. A lower optimism stops sooner, and more often leaves a source that was worthwhile. At an
-optimism of 0 there's no bonus, so a source with nothing seen once may never be advised again, even
-if the cutoff is 0.
+stop. So by default, a source that produces nothing is given up once its recent draws have cost more
+than `9 / cutoff`. A lower optimism stops sooner, and more often leaves a source that was worthwhile.
+At an optimism of 0 there's no bonus, so a source with nothing seen once may never be advised again,
+even if the cutoff is 0.
 
-The estimate assumes that a source's draws are independent and alike. It lags behind a source that
-changes, and is too hopeful of a finite one that never repeats itself.
+The estimate assumes that a source's recent draws are independent and alike. It lags behind a source
+that changes, and is too hopeful of a finite one that never repeats itself. The next section has a
+remedy for each.
 
 The bonus also assumes that items turn up independently. It's too small for those that come in
 clumps, as a test's branches or a site's pages do, so such a source is more often left early. If its
 finds come in rare bursts, meeting one isn't enough: give it the minimum draws to meet about 15.
 
-`record` takes time in proportion to its items, `advice` to the number of sources, and `overlap` to
-the smaller source's items. Every distinct item is kept in memory, so report a hash of a large one.
-A search that found a million short texts in 330,000 draws took about a second and 140 MB.
+`record` takes time in proportion to its items on average, `advice` to the number of sources, and
+`overlap` to the smaller source's items. Every distinct item is kept in memory, so report a hash of a
+large one. A search that found a million short texts in 330,000 draws took about a second and 140 MB.
+
+## Sources that change or run dry
+**Call `fresh_start` when you know that a source has changed,** as in a new season, or after a new
+release of the code under test. Its earlier draws stop being recent for good. It's untried until its
+next draw and owes its minimum draws again, so a source that was given up gets another chance. It
+keeps its place in the order.
+
+**Add a source with `is_fading: true` when it may run dry or drift, and you won't be told,** as with
+a listing that has a last page. Its recent draws are the later half, rounded up, of its own draws
+since its last fresh start. At a cutoff of 0.1, a listing of 100 pages of 20 items is given up after
+200 draws if it fades, and after 21,432 if it doesn't.
+
+Don't fade a steady source. It would be judged on half the evidence, so one that produces nothing
+takes about twice the draws to give up. Nor does fading revive a source that was given up, since
+only its own draws age it.
+
+A fading source keeps up to 40 bytes for each recent draw, however many items that had. With spare
+capacity, allow 20 to 45 MB for a million draws. A fresh start frees that. Any other source's memory
+doesn't grow with its draws.
+
+Neither forgets anything. Discoveries, credit, times seen, overlaps and refusals of costs go by the
+whole search.
 
 ## What's proved
 - Each distinct item is returned as a discovery exactly once, in the order that its draw listed it.
@@ -86,15 +114,23 @@ A search that found a million short texts in 330,000 draws took about a second a
   none exactly when neither source has produced anything.
 - A report's draws, cost, sightings, distinct items and discoveries are its own source's totals. Its
   count of items seen once is exactly the source's items that no other draw has had.
-- A report's three estimates are the formulas above, applied to that report's own counts and cost.
-  An optimistic yield is never below the expected yield, and is finite once its source has a draw.
-- Stopping is advised exactly when every source has had its minimum draws and its optimistic yield
-  is below the cutoff. It's never advised while a source is untried, or while there's a source and
-  the cutoff is 0.
-- Otherwise the advice is the least drawn source among those short of their minimum. If there are
-  none, it's the one with the highest optimistic yield, and that's at least the cutoff. A tie goes
-  to the source that was added first. While any source is untried, no other is advised beyond its
-  minimum.
+- A report's recent figures are a recount of its source's recent draws: their number, their
+  sightings, and their discoveries that no other draw has had. The recent cost is a float sum of just
+  those draws' costs, each once, or the largest float if that sum rounds up to infinity.
+- A source that doesn't fade and has had no fresh start has recent figures that equal its totals.
+- Fading and fresh starts change no item's times seen or credit, no source's items and no totals.
+- A report's three estimates are the formulas above, applied to that report's own recent figures. An
+  optimistic yield is never below the expected yield, and is infinite just while its source is
+  untried.
+- Stopping is advised exactly when every source has had its minimum draws since its last fresh start,
+  and its optimistic yield is below the cutoff. It's never advised while a source is untried, or
+  while there's a source and the cutoff is 0.
+- Otherwise the advice is the least drawn source among those short of their minimum, by draws since
+  a fresh start. If there are none, it's the one with the highest optimistic yield, and that's at
+  least the cutoff. A tie goes to the source that was added first. While any source is untried, no
+  other is advised beyond its minimum.
+- A fresh start leaves its source untried, and changes neither the order nor another source's
+  report. If the source was already untried, it changes nothing.
 - A new source goes last, with nothing to its name, and the others keep their order and their
   reports. A draw never changes the order.
 - A call is refused exactly when its source is unknown or added twice, or its cutoff, optimism or
@@ -113,7 +149,9 @@ Where the proofs stop:
 - They cover calls that return. That a count doesn't overflow 64 bits is checked at run time.
 
 ## What's only tested
-- A `Problem`'s message, and the default cost, minimum and optimism.
+- A `Problem`'s message, and the default cost, minimum, optimism and fading.
+- How close a fading source's recent cost is to adding up its recent draws in order, and that a
+  million draws of one, with advice after each, take under 10 seconds.
 - That a whole list of draws with ordinary costs is accepted. When one draw is accepted is proved.
 - That a source never looks worse than one that has less seen once and has cost more. This is tried
   on generated numbers.
@@ -126,3 +164,4 @@ Where the proofs stop:
 As a check on the claims themselves, searches are also compared after every call with a model that
 recounts every draw. Of 500 searches with up to eight sources, at least 75 have to meet each kind of
 decision, such as a stop, a tie in draws or in yield, a clear best yield, and a yield at the cutoff.
+The same goes for 500 more that have fading sources and fresh starts.
