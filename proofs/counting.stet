@@ -65,16 +65,4 @@ proof fn seen_once_after_edit(before: [Entry], after: [Entry], at: Int, source: 
   claim after[from..].count(entry => entry.finder == source and entry.times_seen == 1)
     == before[from..].count(entry => entry.finder == source and entry.times_seen == 1)
       - Int(at >= from and before[at].finder == source and before[at].times_seen == 1)
-
-  if at < from {
-    prove after[from..] == before[from..]
-  } else {
-    prove after[from..] == before[from..].with_item_at(at - from, after[at])
-    count_with(
-      before[from..],
-      at - from,
-      after[at],
-      entry => entry.finder == source and entry.times_seen == 1,
-    )
-  }
 }
