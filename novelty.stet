@@ -30,7 +30,8 @@ Problem is Shown {
   }
 }
 
-pub type Advice<Source> = draw(Source) | stop
+// The advice is to wait when the only sources that are worth a draw are paused.
+pub type Advice<Source> = draw(Source) | stop | wait
 
 // What's known about one source. Its counts and cost are totals for the whole search, and its three
 // estimates come from `recent()`.
@@ -46,6 +47,7 @@ pub data Report {
   expected_yield: F64?,   // This is in new items per unit of cost, and is none while it's untried.
   optimistic_yield: F64,  // This adds the bonus, and is infinite while it's untried.
   is_fading: Bool = false,
+  is_paused: Bool = false,
 
   // Read this through `recent()`. It's none while every draw is recent, so that a Report which a
   // program builds from just the fields above equals the one that a search gives.
@@ -94,8 +96,13 @@ pub fn Overlap.similarity(self) -> F64? {
   F64(@both) / either
 }
 
-type Effort { min_draws: Size, draws: Int = 0, cost: F64 = 0.0, window: Window }
-  where cost >= 0.0 and cost.is_finite()
+type Effort {
+  min_draws: Size,
+  draws: Int = 0,
+  cost: F64 = 0.0,
+  window: Window,
+  is_paused: Bool = false,
+} where cost >= 0.0 and cost.is_finite()
   claim @window.draws <= @draws
   claim @window.is_fading or @window.recent_cost <= @cost
   claim if @window.recent().size == @draws { @window.recent_cost == @cost }
@@ -308,6 +315,19 @@ pub fn Search.fresh_start(edit self, source: Source) fails Problem {
   @ledger.fresh_start(at)
 }
 
+// Says that a source is out of reach, so that it isn't advised until it's resumed. Its draws and
+// fresh starts are still accepted.
+pub fn Search.pause(edit self, source: Source) fails Problem {
+  at = @position(source)
+  @efforts.value_at(at).is_paused = true
+}
+
+// Lets a paused source be advised again, on its figures as they stand. This isn't a fresh start.
+pub fn Search.resume(edit self, source: Source) fails Problem {
+  at = @position(source)
+  @efforts.value_at(at).is_paused = false
+}
+
 // Records the items that one draw produced and what it cost. Returns those that had never been seen
 // before, each once, in the order given. A draw that produced nothing should be recorded too.
 pub fn Search.record(
@@ -434,7 +454,8 @@ pub fn Search.record(
 
 // Says which source to draw from next, or that none is worthwhile any more. Sources that are short
 // of their minimum draws come first, and then the highest optimistic yield. A tie goes to the
-// source that was added first.
+// source that was added first. A paused source is passed over, but while it's worth a draw the
+// search isn't finished, so the advice is to wait if no other is.
 pub fn Search.advice(self) -> Advice<Source> {
   claim (result is :stop) == every at in 0..@efforts.size { @is_spent(at) }
 
@@ -472,7 +493,10 @@ pub fn Search.advice(self) -> Advice<Source> {
     every earlier in 0..chosen { @is_more_deserving(chosen, earlier) }
   }
 
-  at = @least_drawn_below_minimum() else @most_promising() else return :stop
+  at = @least_drawn_below_minimum() else @most_promising() else {
+    return if @has_paused_work() { :wait } else { :stop }
+  }
+
   :draw(@efforts.key_at(at))
 }
 
@@ -672,6 +696,7 @@ fn Search.report_at(self, at: Size) -> Report {
     expected_yield: estimate.expected_yield(recent.seen_once, recent.cost),
     optimistic_yield: estimate.optimistic_yield(recent.seen_once, recent.cost, @optimism),
     is_fading: effort.window.is_fading,
+    is_paused: effort.is_paused,
     recent_unless_all: if recent.draws == effort.draws { none } else { recent },
   }
 }
@@ -700,6 +725,7 @@ fn Search.least_drawn_below_minimum(self) -> Size? {
     }
 
     effort = @efforts.value_at(at)
+    if effort.is_paused { continue }
     if effort.is_short() and (chosen is none or effort.window.draws < fewest) {
       chosen = at
       fewest = effort.window.draws
@@ -711,7 +737,7 @@ fn Search.least_drawn_below_minimum(self) -> Size? {
 
 fn Effort.is_short(self) -> Bool { @window.draws < @min_draws }
 
-// Returns the source with the highest optimistic yield, unless that's below the cutoff.
+// Returns the unpaused source with the highest optimistic yield, unless that's below the cutoff.
 fn Search.most_promising(self) -> Size? {
   var chosen: Size? = none, highest = 0.0
   for at in 0..@efforts.size {
@@ -728,6 +754,7 @@ fn Search.most_promising(self) -> Size? {
       every earlier in 0..best { @report_at(earlier).optimistic_yield < highest }
     }
 
+    if @efforts.value_at(at).is_paused { continue }
     optimistic = @report_at(at).optimistic_yield
     if optimistic >= @cutoff and (chosen is none or optimistic > highest) {
       chosen = at
@@ -736,4 +763,15 @@ fn Search.most_promising(self) -> Size? {
   }
 
   chosen
+}
+
+// Says whether any paused source is short of its minimum, or has a worthwhile yield.
+fn Search.has_paused_work(self) -> Bool {
+  for at in 0..@efforts.size {
+    effort = @efforts.value_at(at)
+    if not effort.is_paused { continue }
+    if effort.is_short() or @report_at(at).optimistic_yield >= @cutoff { return true }
+  }
+
+  false
 }

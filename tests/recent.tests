@@ -1,16 +1,6 @@
 // Fresh starts and fading, as a program that imports the package sees them.
 import novelty { Overlap, Recent, Report, Search }
-
-// Follows the advice as if no draw produced anything, and returns the sources that were drawn from.
-fn draw_blanks(edit search: Search<Text, Text>, draws: Size) -> List<Text> {
-  var drawn = List<Text>()
-  while drawn.size < draws and search.advice() is :draw(source) {
-    search.record(source, [])
-    drawn.push(source)
-  }
-
-  drawn
-}
+import ./following { draw_blanks }
 
 test "after a fresh start, a source is judged by its later draws alone" {
   var search = Search<Text, Text>.new(cutoff: 1.0)
