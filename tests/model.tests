@@ -12,6 +12,7 @@ type Model {
   species: Size,  // Birds are numbered from 0 up to this.
   minimums: Map<Site, Size> = Map(),
   fading: Set<Site> = Set(),
+  paused: Set<Site> = Set(),
   draws: List<Draw> = [],
   started_at: Map<Site, Size> = Map(),  // How many draws came before its last fresh start.
 }
@@ -69,12 +70,20 @@ fn Model.report(self, site: Site) -> Report {
       (once + @optimism * (once.sqrt() + @optimism)) / recent.cost
     },
     is_fading: @fading.has(site),
+    is_paused: @paused.has(site),
     recent_unless_all: if recent.draws == draws.size { none } else { recent },
   }
 }
 
 fn Model.advice(self) -> Advice<Site> {
   sites = @minimums.keys()
+  if @choose_among(sites) is :stop { return :stop }
+  next = @choose_among(sites.filter(site => not @paused.has(site)))
+  if next is :stop { :wait } else { next }
+}
+
+// Returns what the advice would be if these were the only sites, and none was paused.
+fn Model.choose_among(self, sites: [Site]) -> Advice<Site> {
   short = sites.filter(site => @recent(site).draws_since_fresh_start < @minimums[site])
   if short.min_by(site => @recent(site).draws_since_fresh_start) is some(site) {
     return :draw(site)
@@ -118,6 +127,24 @@ fn fresh_start_in_both(edit search: Search<Site, Bird>, edit model: Model, site:
   }
 }
 
+fn pause_in_both(edit search: Search<Site, Bird>, edit model: Model, site: Site) {
+  if model.minimums.has(site) {
+    search.pause(site)
+    model.paused.add(site)
+  } else {
+    expect search.pause(site) fails :unknown_source
+  }
+}
+
+fn resume_in_both(edit search: Search<Site, Bird>, edit model: Model, site: Site) {
+  if model.minimums.has(site) {
+    search.resume(site)
+    model.paused.retain(other => other != site)
+  } else {
+    expect search.resume(site) fails :unknown_source
+  }
+}
+
 fn record_in_both(edit search: Search<Site, Bird>, edit model: Model, draw: Draw) {
   if not model.minimums.has(draw.site) {
     expect search.record(draw.site, draw.birds, draw.cost()) fails :unknown_source
@@ -157,6 +184,8 @@ type Step =
   | add(FewSites, Small, Bool)
   | draw(FewSites, List<FewBirds>, Small)
   | fresh_start(FewSites)
+  | pause(FewSites)
+  | resume(FewSites)
 
 test "a search agrees with the model after every step" (
   cutoff: Small,
@@ -170,6 +199,8 @@ test "a search agrees with the model after every step" (
       :add(site, minimum, is_fading) =>
         add_to_both(edit search, edit model, site, minimum, is_fading)
       :fresh_start(site) => fresh_start_in_both(edit search, edit model, site)
+      :pause(site) => pause_in_both(edit search, edit model, site)
+      :resume(site) => resume_in_both(edit search, edit model, site)
       :draw(site, birds, half_costs) => {
         record_in_both(edit search, edit model, Draw {
           site,
@@ -256,6 +287,14 @@ fn take_likely_step(
   record_in_both(edit search, edit model, Draw { site, birds, half_costs: rng.between(1, 2) })
 }
 
+fn random_model(edit rng: random.Rng) -> Model {
+  Model {
+    cutoff: F64(rng.between(1, 4)) / 2.0,
+    optimism: F64(rng.below(5)) / 2.0,
+    species: rng.between(4, 40),
+  }
+}
+
 // Nothing says how far generated steps get, so this test makes its own and counts what they meet.
 // It fails if a change to them or to the rules leaves a kind of decision seldom tried.
 test "longer searches agree with the model, and meet every kind of decision often" {
@@ -263,12 +302,7 @@ test "longer searches agree with the model, and meet every kind of decision ofte
   do_sources_change = each(false, true)
   var rng = random.new(1), searches_with = Map<Situation, Int>()
   for _ in 0..500 {
-    var model = Model {
-      cutoff: F64(rng.between(1, 4)) / 2.0,
-      optimism: F64(rng.below(5)) / 2.0,
-      species: rng.between(4, 40),
-    }
-
+    var model = random_model(edit rng)
     var search = Search<Site, Bird>.new(model.cutoff, model.optimism), met = Set<Situation>()
     for _ in 0..40 {
       take_likely_step(edit search, edit model, do_sources_change, edit rng)
@@ -280,4 +314,48 @@ test "longer searches agree with the model, and meet every kind of decision ofte
   }
 
   expect Situation.all.filter(situation => (searches_with.get(situation) else 0) < 75) == []
+}
+
+// What pauses can do to the advice, by why a paused site would otherwise have been next.
+type PauseEffect =
+  | passed_over_while_short
+  | passed_over_with_best_yield
+  | waited_for_while_short
+  | waited_for_with_best_yield
+  | stop_despite_pause
+
+fn Model.pause_effect(self) -> PauseEffect? {
+  if @paused.is_empty() { return none }
+  :draw(site) = @choose_among(@minimums.keys()) else return :stop_despite_pause
+  if not @paused.has(site) { return none }
+
+  is_short = @recent(site).draws_since_fresh_start < @minimums[site]
+  if @advice() is :wait {
+    if is_short { :waited_for_while_short } else { :waited_for_with_best_yield }
+  } else {
+    if is_short { :passed_over_while_short } else { :passed_over_with_best_yield }
+  }
+}
+
+test "longer searches with pauses agree with the model, and meet each effect of one often" {
+  set_time_limit(120s)
+  var rng = random.new(1), searches_with = Map<PauseEffect, Int>()
+  for _ in 0..500 {
+    var model = random_model(edit rng)
+    var search = Search<Site, Bird>.new(model.cutoff, model.optimism), met = Set<PauseEffect>()
+    for _ in 0..60 {
+      match rng.below(6) {
+        0 => pause_in_both(edit search, edit model, rng.below(8))
+        1 => resume_in_both(edit search, edit model, rng.below(8))
+        else => take_likely_step(edit search, edit model, do_sources_change: true, edit rng)
+      }
+
+      expect_same(search, model)
+      if model.pause_effect() is some(effect) { met.add(effect) }
+    }
+
+    for effect in met { searches_with.increment(effect) }
+  }
+
+  expect PauseEffect.all.filter(effect => (searches_with.get(effect) else 0) < 75) == []
 }
