@@ -725,8 +725,9 @@ fn Search.least_drawn_below_minimum(self) -> Size? {
     }
 
     effort = @efforts.value_at(at)
-    if effort.is_paused { continue }
-    if effort.is_short() and (chosen is none or effort.window.draws < fewest) {
+    if effort.is_short()
+        and (chosen is none or effort.window.draws < fewest)
+        and not effort.is_paused {
       chosen = at
       fewest = effort.window.draws
     }
