@@ -182,6 +182,11 @@ pub spec fn Search.has_produced(self, source: Source, item: Item) -> Bool {
   @efforts.position(source) is some(at) and @ledger.has_produced(at, item)
 }
 
+// Says whether the source is paused, as its report does. One that hasn't been added isn't.
+pub spec fn Search.is_paused(self, source: Source) -> Bool {
+  @efforts.get(source) is some(effort) and effort.is_paused
+}
+
 // Returns the source's draws since its last fresh start. The claims of `add_source`, `fresh_start`
 // and `record` are what tie this to the calls.
 spec fn Search.history(self, source: Source) -> [Draw] {
@@ -235,7 +240,13 @@ pub fn Search.add_source(edit self, source: Source, min_draws: Size = 10, is_fad
   claim if succeeds {
     identical(
       @efforts.get(source),
-      some(Effort { min_draws, draws: 0, cost: 0.0, window: Window.new(is_fading) }),
+      some(Effort {
+        min_draws,
+        draws: 0,
+        cost: 0.0,
+        window: Window.new(is_fading),
+        is_paused: false,
+      }),
     )
   }
 
@@ -282,6 +293,7 @@ pub fn Search.fresh_start(edit self, source: Source) fails Problem {
     if other == source {
       after.min_draws == before.min_draws
         and after.is_fading == before.is_fading
+        and after.is_paused == before.is_paused
         and after.draws == before.draws
         and after.cost == before.cost
         and after.sightings == before.sightings
@@ -318,14 +330,37 @@ pub fn Search.fresh_start(edit self, source: Source) fails Problem {
 // Says that a source is out of reach, so that it isn't advised until it's resumed. Its draws and
 // fresh starts are still accepted.
 pub fn Search.pause(edit self, source: Source) fails Problem {
+  claim if (old @efforts).has(source) { succeeds } else { fails :unknown_source }
+  claim if fails or (old self).is_paused(source) { identical(self, old self) }
+  claim if succeeds { @is_paused(source) }
+  claim @differs_only_in_pause(old self, source)
+
   at = @position(source)
   @efforts.value_at(at).is_paused = true
 }
 
 // Lets a paused source be advised again, on its figures as they stand. This isn't a fresh start.
 pub fn Search.resume(edit self, source: Source) fails Problem {
+  claim if (old @efforts).has(source) { succeeds } else { fails :unknown_source }
+  claim if fails or not (old self).is_paused(source) { identical(self, old self) }
+  claim if succeeds { not @is_paused(source) }
+  claim @differs_only_in_pause(old self, source)
+
   at = @position(source)
   @efforts.value_at(at).is_paused = false
+}
+
+// Says that the order, every count, cost, estimate and credit, and the other sources' pauses are
+// all as they were before.
+spec fn Search.differs_only_in_pause(self, before: Search<Source, Item>, source: Source) -> Bool {
+  @sources() == before.sources()
+    and identical(@ledger, before.ledger)
+    and every at, other in @sources() {
+      is_paused = if other == source { @is_paused(source) } else { before.is_paused(other) }
+      identical(@efforts.value_at(at), Effort { ..before.efforts.value_at(at), is_paused })
+        and identical(@report_at(at), Report { ..before.report_at(at), is_paused })
+    }
+    and every item: Item { @discoverer(item) == before.discoverer(item) }
 }
 
 // Records the items that one draw produced and what it cost. Returns those that had never been seen
@@ -352,6 +387,7 @@ pub fn Search.record(
     @efforts.get(source) is some(after)
       and after.min_draws == before.min_draws
       and after.window.is_fading == before.window.is_fading
+      and after.is_paused == before.is_paused
       and after.draws == before.draws + 1
       and after.cost == before.cost + cost
   }
@@ -459,6 +495,11 @@ pub fn Search.record(
 pub fn Search.advice(self) -> Advice<Source> {
   claim (result is :stop) == every at in 0..@efforts.size { @is_spent(at) }
 
+  // A paused source is never advised, and nobody waits while there's a draw worth making.
+  claim if result is :draw(source) { not @is_paused(source) }
+  claim (result is :draw(_))
+    == any at in 0..@efforts.size { not @is_spent(at) and not @report_at(at).is_paused }
+
   // A search is never ended while the plain estimate says that a source is worthwhile.
   claim if result is :stop {
     every at in 0..@efforts.size {
@@ -473,10 +514,10 @@ pub fn Search.advice(self) -> Advice<Source> {
     }
   }
 
-  // While any source is untried, no other is drawn from beyond its minimum.
+  // While an unpaused source is untried, no other is drawn from beyond its minimum.
   claim if result is :draw(source) and @efforts.get(source) is some(chosen) {
     every _, other in @efforts {
-      if other.window.draws == 0 {
+      if other.window.draws == 0 and not other.is_paused {
         chosen.window.draws == 0 or chosen.window.draws < chosen.min_draws
       }
     }
@@ -485,12 +526,16 @@ pub fn Search.advice(self) -> Advice<Source> {
   claim if result is :draw(source) {
     @efforts.position(source) is some(chosen)
       and not @is_spent(chosen)
-      and every at in 0..@efforts.size { not @is_more_deserving(at, chosen) }
+      and every at in 0..@efforts.size {
+        @report_at(at).is_paused or not @is_more_deserving(at, chosen)
+      }
   }
 
-  // It beats every source that was added before it, so a tie goes to the first.
+  // It beats every unpaused source that was added before it, so a tie goes to the first.
   claim if result is :draw(source) and @sources().find(source) is some(chosen) {
-    every earlier in 0..chosen { @is_more_deserving(chosen, earlier) }
+    every earlier in 0..chosen {
+      @report_at(earlier).is_paused or @is_more_deserving(chosen, earlier)
+    }
   }
 
   at = @least_drawn_below_minimum() else @most_promising() else {
@@ -527,6 +572,7 @@ pub fn Search.sources(self) -> List<Source> { @efforts.keys() }
 pub fn Search.report(self, source: Source) -> Report fails Problem {
   claim if @efforts.has(source) { succeeds } else { fails :unknown_source }
   claim if succeeds and @efforts.position(source) is some(at) { identical(result, @report_at(at)) }
+  claim if succeeds { result.is_paused == @is_paused(source) }
 
   claim if succeeds {
     result.distinct_items == @items().count(item => @has_produced(source, item))
@@ -628,6 +674,7 @@ fn Search.report_at(self, at: Size) -> Report {
   claim result.draws == @efforts.value_at(at).draws
   claim result.min_draws == @efforts.value_at(at).min_draws
   claim result.cost == @efforts.value_at(at).cost
+  claim result.is_paused == @efforts.value_at(at).is_paused
   claim result.sightings == @ledger.tallies[at].sightings
 
   spec window = @efforts.value_at(at).window
@@ -707,18 +754,19 @@ fn Search.least_drawn_below_minimum(self) -> Size? {
     invariant if chosen is some(best) {
       best < at
         and @efforts.value_at(best).is_short()
+        and not @efforts.value_at(best).is_paused
         and fewest == @efforts.value_at(best).window.draws
     }
 
     invariant every earlier in 0..at {
-      if @efforts.value_at(earlier).is_short() {
+      if @efforts.value_at(earlier).is_short() and not @efforts.value_at(earlier).is_paused {
         chosen is not none and fewest <= @efforts.value_at(earlier).window.draws
       }
     }
 
     invariant if chosen is some(best) {
       every earlier in 0..best {
-        if @efforts.value_at(earlier).is_short() {
+        if @efforts.value_at(earlier).is_short() and not @efforts.value_at(earlier).is_paused {
           fewest < @efforts.value_at(earlier).window.draws
         }
       }
@@ -743,16 +791,22 @@ fn Search.most_promising(self) -> Size? {
   var chosen: Size? = none, highest = 0.0
   for at in 0..@efforts.size {
     invariant if chosen is some(best) {
-      best < at and highest == @report_at(best).optimistic_yield and highest >= @cutoff
+      best < at
+        and not @efforts.value_at(best).is_paused
+        and highest == @report_at(best).optimistic_yield
+        and highest >= @cutoff
     }
 
     invariant every earlier in 0..at {
-      @report_at(earlier).optimistic_yield < @cutoff
+      @efforts.value_at(earlier).is_paused
+        or @report_at(earlier).optimistic_yield < @cutoff
         or (chosen is not none and @report_at(earlier).optimistic_yield <= highest)
     }
 
     invariant if chosen is some(best) {
-      every earlier in 0..best { @report_at(earlier).optimistic_yield < highest }
+      every earlier in 0..best {
+        @efforts.value_at(earlier).is_paused or @report_at(earlier).optimistic_yield < highest
+      }
     }
 
     if @efforts.value_at(at).is_paused { continue }
@@ -769,6 +823,10 @@ fn Search.most_promising(self) -> Size? {
 // Says whether any paused source is short of its minimum, or has a worthwhile yield.
 fn Search.has_paused_work(self) -> Bool {
   for at in 0..@efforts.size {
+    invariant every earlier in 0..at {
+      not @efforts.value_at(earlier).is_paused or @is_spent(earlier)
+    }
+
     effort = @efforts.value_at(at)
     if not effort.is_paused { continue }
     if effort.is_short() or @report_at(at).optimistic_yield >= @cutoff { return true }

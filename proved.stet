@@ -69,6 +69,46 @@ pub fn advice_after_fresh_start(take search: Search<Text, Text>, source: Text) -
   search.advice()
 }
 
+// Every call that can change a search.
+pub type Call =
+  | add_source(Text, Size, Bool)
+  | record(Draw)
+  | fresh_start(Text)
+  | pause(Text)
+  | resume(Text)
+
+// Once a source is paused, nothing but resuming it can get it advised.
+pub fn advice_after_pause(
+  take search: Search<Text, Text>,
+  source: Text,
+  calls: [Call],
+) -> Advice<Text> fails Problem {
+  claim succeeds == (old search).sources().has(source)
+  claim if succeeds and result is :draw(advised) and advised == source {
+    calls.any(call => call is :resume(resumed) and resumed == source)
+  }
+
+  search.pause(source)
+  for at, call in calls {
+    invariant search.is_paused(source)
+      or calls[..at].any(earlier => earlier is :resume(resumed) and resumed == source)
+
+    make_call(edit search, call) catch _ {}  // The law covers calls that are refused too.
+  }
+
+  search.advice()
+}
+
+fn make_call(edit search: Search<Text, Text>, call: Call) fails Problem {
+  match call {
+    :add_source(source, min_draws, is_fading) => search.add_source(source, min_draws, is_fading)
+    :record(draw) => search.record(draw.source, draw.items, draw.cost)
+    :fresh_start(source) => search.fresh_start(source)
+    :pause(source) => search.pause(source)
+    :resume(source) => search.resume(source)
+  }
+}
+
 // A generic method is only proved for the types that something calls it with.
 pub fn read_all(
   search: Search<Text, Text>,
