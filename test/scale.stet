@@ -1,5 +1,5 @@
 // Runs a long search to its end, and then one with many sources, and checks their totals.
-// Then gives a fading source a million draws.
+// Then gives a fading source a million draws, and asks for advice among a million paused ones.
 import novelty { Search }
 import random
 
@@ -56,8 +56,34 @@ fn fade(draws: Int) {
   Console.print("1 fading source, {draws} draws: {elapsed}")
 }
 
+// Only the last source is worthwhile, so each piece of advice has to look at them all.
+fn pause_all(sources: Int) {
+  start = Clock.monotonic()
+  var search = Search<Int, Int>.new(cutoff: 1.0)
+  last = sources - 1
+  for source in 0..sources {
+    search.add_source(source, min_draws: 1)
+    search.record(source, [], if source == last { 1.0 } else { 10.0 })
+    search.pause(source)
+  }
+
+  for _ in 0..10 {
+    if search.advice() != :wait { panic("didn't wait") }
+    search.resume(last)
+    if search.advice() != :draw(last) { panic("didn't resume") }
+    search.pause(last)
+  }
+
+  search.record(last, [], 9.0)
+  if search.advice() != :stop { panic("didn't stop") }
+  elapsed = Clock.monotonic() - start
+  if elapsed >= 10s { panic("too slow") }
+  Console.print("{sources} paused sources: {elapsed}")
+}
+
 fn main() {
   crawl(sources: 10, pages: 200_000)
   crawl(sources: 1000, pages: 200)
   fade(draws: 1_000_000)
+  pause_all(sources: 1_000_000)
 }
