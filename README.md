@@ -41,9 +41,10 @@ demo/main.stet is a longer example, which `stet run demo/main.stet` runs.
 | `Search<Source, Item>.new(cutoff, optimism = 3.0)` | Starts a search. The cutoff is the lowest yield worth having, in new items per unit of cost. At 0, a search that has a source never stops. The optimism is from 0 to 1e12. |
 | `add_source(source, min_draws = 10, is_fading = false)` | Adds a source, at any point in the search. A fading one is judged by the later half of its draws. |
 | `fresh_start(source)` | Says that a source has changed, so that it's judged by its draws from now on. |
+| `pause(source)`, `resume(source)` | Keep a source out of the advice while it's out of reach, and let it back in. |
 | `record(source, items, cost = 1.0)` | Records one draw, and returns the items that are new. Record empty draws too. The cost is in any one unit, and must be at least 1e-30. |
-| `advice()` | Returns `:draw(source)` or `:stop`. |
-| `report(source)` | Returns a source's totals for the whole search, its estimates, and whether it `is_fading`. Its `recent()` has the `draws`, `cost`, `sightings` and `seen_once` that the estimates come from, and the `draws_since_fresh_start`. |
+| `advice()` | Returns `:draw(source)` or `:stop`, or `:wait` if the only sources worth a draw are paused. |
+| `report(source)` | Returns a source's totals for the whole search, its estimates, and whether it `is_fading` and `is_paused`. Its `recent()` has the `draws`, `cost`, `sightings` and `seen_once` that the estimates come from, and the `draws_since_fresh_start`. |
 | `overlap(first, second)` | Counts the distinct items that `both` have produced, `only_first` and `only_second`. Its `similarity()` is the share that both have. |
 | `sources()`, `distinct_items()`, `times_seen(item)`, `discoverer(item)` | Say what has been added and found. |
 
@@ -105,6 +106,43 @@ doesn't grow with its draws.
 Neither forgets anything. Discoveries, credit, times seen, overlaps and refusals of costs go by the
 whole search.
 
+## Sources that are out of reach
+**Call `pause` when you can't draw from a source for now,** as when a site is rate-limited or a plot
+is flooded, and `resume` when you can again. Meanwhile the next draw is chosen among the others, even
+if the paused source is untried or short of its minimum.
+
+A pause doesn't finish a search. If the only sources worth a draw are paused, the advice is `:wait`.
+A loop on `while search.advice() is :draw(source)` would end there too, so a program that pauses
+should tell `:wait` from `:stop`:
+
+```stet
+import local/novelty { Search }
+
+fn main() {
+  var search = Search<Text, Text>.new(cutoff: 1.0)
+  for plot in ["hill", "marsh"] { search.add_source(plot) }
+  search.pause("marsh")  // It's flooded.
+
+  loop {
+    match search.advice() {
+      :draw(plot) => search.record(plot, ["{plot} beetle"])
+      :wait => {
+        Console.print("Only the marsh is left, so come back when it has drained.")
+        search.resume("marsh")
+      }
+      :stop => break
+    }
+  }
+}
+```
+
+Pausing and resuming change no count, cost, estimate or credit. A paused source's items are still
+known, and its draws and fresh starts are still accepted, though neither resumes it. Once it's
+resumed it competes at once, in its old place in the order. If it changed while it was out of reach,
+call `fresh_start` too. Pauses don't add up, so one `resume` ends any number of them.
+
+A program that never pauses is never told to wait, but a `match` on the advice has to cover it.
+
 ## What's proved
 - Each distinct item is returned as a discovery exactly once, in the order that its draw listed it.
   It's credited to the source that produced it first, and that credit never moves.
@@ -122,23 +160,29 @@ whole search.
 - A report's three estimates are the formulas above, applied to that report's own recent figures. An
   optimistic yield is never below the expected yield, and is infinite just while its source is
   untried.
-- Stopping is advised exactly when every source has had its minimum draws since its last fresh start,
-  and its optimistic yield is below the cutoff. It's never advised while a source is untried, or
-  while there's a source and the cutoff is 0.
-- Otherwise the advice is the least drawn source among those short of their minimum, by draws since
-  a fresh start. If there are none, it's the one with the highest optimistic yield, and that's at
-  least the cutoff. A tie goes to the source that was added first. While any source is untried, no
-  other is advised beyond its minimum.
+- Stopping is advised exactly when every source, paused or not, has had its minimum draws since its
+  last fresh start, and its optimistic yield is below the cutoff. It's never advised while a source
+  is untried, or while there's a source and the cutoff is 0.
+- Otherwise waiting is advised exactly when every source that holds off a stop is paused.
+- Otherwise the advice is chosen among the sources that aren't paused. It's the least drawn of those
+  short of their minimum, by draws since a fresh start. If there are none, it's the one with the
+  highest optimistic yield, and that's at least the cutoff. A tie goes to the source that was added
+  first. While any of them is untried, no other is advised beyond its minimum.
+- A paused source is never advised. Only `pause` and `resume` change whether a source is paused, and
+  its report says which it is.
+- Pausing and resuming change no count, cost, estimate or credit, nor the order, nor whether another
+  source is paused. Pausing a paused source changes nothing, and nor does resuming one that isn't.
 - A fresh start leaves its source untried, and changes neither the order nor another source's
   report. If the source was already untried, it changes nothing.
-- A new source goes last, with nothing to its name, and the others keep their order and their
-  reports. A draw never changes the order.
+- A new source goes last, unpaused and with nothing to its name, and the others keep their order and
+  their reports. A draw never changes the order.
 - A call is refused exactly when its source is unknown or added twice, or its cutoff, optimism or
   cost is out of range. Its `Problem` says which, and a refused call changes nothing.
 
 Each of those is proved of one call, whatever came before it. proved.stet joins them up for any list
 of accepted draws: what has been announced, who is credited, how often each item has been seen and
-which sources have produced it all agree with that list.
+which sources have produced it all agree with that list. It also shows that after a pause, no list of
+calls gets that source advised unless one of them resumes it.
 
 Where the proofs stop:
 - They're checked where sources and items are both Texts, and for the demo's variant of sources with
@@ -152,6 +196,7 @@ Where the proofs stop:
 - A `Problem`'s message, and the default cost, minimum, optimism and fading.
 - How close a fading source's recent cost is to adding up its recent draws in order, and that a
   million draws of one, with advice after each, take under 10 seconds.
+- That advice stays quick among a million paused sources.
 - That a whole list of draws with ordinary costs is accepted. When one draw is accepted is proved.
 - That a source never looks worse than one that has less seen once and has cost more. This is tried
   on generated numbers.
@@ -165,3 +210,5 @@ As a check on the claims themselves, searches are also compared after every call
 recounts every draw. Of 500 searches with up to eight sources, at least 75 have to meet each kind of
 decision, such as a stop, a tie in draws or in yield, a clear best yield, and a yield at the cutoff.
 The same goes for 500 more that have fading sources and fresh starts.
+Another 500 have pauses too, and at least 75 of them have to meet each effect of one: a source that's
+passed over or waited for, whether it's short or has the best yield, and a stop despite a pause.
