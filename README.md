@@ -144,52 +144,60 @@ call `fresh_start` too. Pauses don't add up, so one `resume` ends any number of 
 A program that never pauses is never told to wait, but a `match` on the advice has to cover it.
 
 ## What's proved
+Items:
 - Each distinct item is returned as a discovery exactly once, in the order that its draw listed it.
   It's credited to the source that produced it first, and that credit never moves.
-- A source's items are exactly those that its own draws have had. A draw adds to no other source's.
-- An overlap's three counts are exactly the distinct items that both sources have produced, and that
-  only one or the other has. Its `similarity()` is `both` over their sum, and lies from 0 to 1. It's
-  none exactly when neither source has produced anything.
-- A report's draws, cost, sightings, distinct items and discoveries are its own source's totals. Its
-  count of items seen once is exactly the source's items that no other draw has had.
-- A report's recent figures are a recount of its source's recent draws: their number, their
-  sightings, and their discoveries that no other draw has had. The recent cost is a float sum of just
-  those draws' costs, each once, or the largest float if that sum rounds up to infinity.
-- A source that doesn't fade and has had no fresh start has recent figures that equal its totals.
-- Fading and fresh starts change no item's times seen or credit, no source's items and no totals.
-- A report's three estimates are the formulas above, applied to that report's own recent figures. An
-  optimistic yield is never below the expected yield, and is infinite just while its source is
-  untried.
-- Stopping is advised exactly when every source, paused or not, has had its minimum draws since its
-  last fresh start, and its optimistic yield is below the cutoff. It's never advised while a source
-  is untried, or while there's a source and the cutoff is 0.
-- Otherwise waiting is advised exactly when every source that holds off a stop is paused.
-- Otherwise the advice is chosen among the sources that aren't paused. It's the least drawn of those
-  short of their minimum, by draws since a fresh start. If there are none, it's the one with the
-  highest optimistic yield, and that's at least the cutoff. A tie goes to the source that was added
-  first. While any of them is untried, no other is advised beyond its minimum.
-- A paused source is never advised. Only `pause` and `resume` change whether a source is paused, and
-  its report says which it is.
-- Pausing and resuming change no count, cost, estimate or credit, nor the order, nor whether another
-  source is paused. Pausing a paused source changes nothing, and nor does resuming one that isn't.
-- A fresh start leaves its source untried, and changes neither the order nor another source's
-  report. If the source was already untried, it changes nothing.
-- A new source goes last, unpaused and with nothing to its name, and the others keep their order and
-  their reports. A draw never changes the order.
-- A call is refused exactly when its source is unknown or added twice, or its cutoff, optimism or
-  cost is out of range. Its `Problem` says which, and a refused call changes nothing.
+- A source's items are exactly those that its own draws have had.
+- An overlap counts exactly the distinct items that both sources have produced, and those that only
+  one or the other has. Its `similarity()` is `both` divided by the sum of those three counts, from 0
+  to 1. It's none exactly when neither source has produced anything.
 
-Each of those is proved of one call, whatever came before it. proved.stet joins them up for any list
-of accepted draws: what has been announced, who is credited, how often each item has been seen and
-which sources have produced it all agree with that list. It also shows that after a pause, no list of
-calls gets that source advised unless one of them resumes it.
+Reports:
+- A report's draws, cost, sightings, distinct items and discoveries are its own source's totals. Its
+  `seen_once` counts exactly the source's items that just one draw has had.
+- Its recent figures are what a recount of the source's recent draws would give. The recent cost
+  adds up just those draws, each of them once.
+- If the source doesn't fade and has had no fresh start, its recent figures equal its totals.
+- Its three estimates are the formulas above, applied to its recent figures. The optimistic yield is
+  never below the expected yield, and is infinite exactly while the source is untried.
+
+Advice, where a source is *worth a draw* if it has had fewer than its minimum draws since its last
+fresh start, or its optimistic yield is at least the cutoff:
+- It's to stop exactly when no source, paused or not, is worth a draw. So it's never to stop while a
+  source is untried, or while there's a source and the cutoff is 0.
+- It's to wait exactly when some source is worth a draw, and every such source is paused.
+- Otherwise it names a source that's worth a draw and isn't paused. Those short of their minimum come
+  first, starting with the least drawn since its fresh start. Then comes the highest optimistic
+  yield. A tie goes to the source that was added first.
+- While a source that isn't paused is untried, no source that has been tried is advised beyond its
+  minimum.
+
+Changes:
+- A new source goes last, with no draws or items, and isn't paused. The others keep their reports.
+  No call reorders the sources.
+- Fading and fresh starts forget nothing. Times seen, credit, each source's items and its totals stay
+  as they were.
+- A fresh start leaves its source untried, and changes no other source's report. If the source was
+  already untried, it changes nothing.
+- Once a source is paused, it's never advised until it's resumed, whatever other calls are made. Only
+  `pause` and `resume` change whether it's paused, and its report says whether it is.
+- Pausing and resuming change no count, cost, estimate or credit, and no other source's pause.
+  Pausing a paused source changes nothing, and nor does resuming one that isn't paused.
+- A call is refused exactly when its source is unknown or added twice, or its cutoff, optimism or
+  cost is out of range. A cost is also out of range if it would make its source's total infinite. The
+  `Problem` says what was wrong, and a refused call changes nothing.
+
+Each rule is proved of one call, whatever came before it. proved.stet also proves that after any list
+of accepted draws, the discoveries, credit, times seen and each source's items agree with that list.
 
 Where the proofs stop:
-- They're checked where sources and items are both Texts, and for the demo's variant of sources with
-  Ints for items. To have one checked for other types, put a claim on your own function that makes
-  the call.
-- Costs and estimates are 64-bit floats, and the claims are about their rounded values. So a cost
-  that's less than about 1e-16 of its source's total adds nothing to that total.
+- They show that the advice follows the estimates, and not that the estimates are right about your
+  sources. A stop doesn't prove that little is left to find.
+- The whole list is checked where sources and items are both Texts. To have a rule checked for your
+  own types, put a claim on your own function that makes the call.
+- Costs and estimates are 64-bit floats, and the rules are about their rounded values. So a cost
+  that's less than about 1e-16 of its source's total adds nothing to that total, and a recent cost
+  that would round up to infinity is reported as the largest float.
 - They cover calls that return. That a count doesn't overflow 64 bits is checked at run time.
 
 ## What's only tested
@@ -202,9 +210,9 @@ Where the proofs stop:
   on generated numbers.
 - That the advice is good. On four simulated sources whose true yields are known and whose items
   turn up independently, the estimate is within 10% on average, and at most one source in 40 is left
-  too early. One uneven search finds over three times as much as taking turns does. A bursty source
-  at twice the cutoff is left at most once in 100, if its minimum covers 15 bursts. That's evidence,
-  and no guarantee for your sources.
+  too early. One uneven search finds over three times as much as taking turns does. One bursty
+  source at twice the cutoff is left at most once in 100, if its minimum covers 15 bursts. None of
+  those sources fades. That's evidence, and no guarantee for your sources.
 
 As a check on the claims themselves, searches are also compared after every call with a model that
 recounts every draw. Of 500 searches with up to eight sources, at least 75 have to meet each kind of
