@@ -1,5 +1,64 @@
 # Reviews
 
+## 2027-01-09, second review, at 5c174f9
+**One bug was found.**
+
+### Bug: a program that imports the package can't be released
+Input, where DIR is this folder:
+
+    stet new app tool && cd app
+    rm src/main.tests src/rules.stet test/run.sh
+    stet add DIR local/novelty
+    # Replace src/main.stet with either of README.md's examples, unchanged.
+    stet release
+
+**The right answer** is a released out/main. SPEC.md asks for "a package that other programs import",
+and `stet release` is how a program ships. The ticket on fading also said that existing programs need
+no change. With the same toolchain, the first example is released against c19d130, and fails against
+the next commit, 8be9c01.
+
+**What happened:** nothing is built. The first example gets 16 errors and the second 11, all in the
+package's ledger.stet and novelty.stet. The first is:
+
+    deps/local.novelty/ledger.stet:139:3: error: unproved: This arithmetic may overflow, and
+    `must only panic explicitly` covers it. This is in package `local/novelty`. Its author needs to
+    fix it.
+
+- It's easy to miss. The user's `stet run`, `stet build` and `stet prove` pass, and so does the
+  package's own `stet release`.
+- No way around it was found. It still fails with `--thorough`, after `stet prove deps`, with
+  `must only panic explicitly` in the caller, from the archive that `stet publish` writes, and with
+  the package marked `trusted`. So does `stet release --lib python` of a library that wraps it.
+
+### What else was tried
+These are from callers that aren't committed, and showed no bug:
+- Eight tasks sharing one search, for 160,000 draws mixed with pauses and fresh starts. Each of its
+  159,578 items was returned and credited once.
+- 500 searches, each repeated with costs in another unit and items listed twice in another order, and
+  again with renamed items and half the cutoff. The advice was the same up to the first one's stop.
+- A million draws in a development build, which took 0.2 s.
+- A steady source at twice the cutoff, fading or not. It was never left in 2,000 runs of 2,000 draws.
+
+### For the owner to decide
+The six gaps below, from the first review, are still open. These follow the rules as written too, and
+have the same settings, with a cutoff of 1.
+
+7. **Memory grows with the items of each source, and not just with the distinct items.** 100,000 Ints
+   from one source took 13 MB. The same 100,000 from each of 1,000 sources took 2.5 GB. Test
+   generators that cover the same branches could meet this, and README.md only says that every
+   distinct item is kept. Should it give this cost?
+8. **A source that repeats itself by design is left while it's still rich.** This is gap 1 with a
+   single source. Each of these has 1,000 pages of 20 items. Should README.md warn of them?
+   - If each page repeats half of the one before, as a moving feed's might, the advice is to stop
+     after 43 pages, though each still gives 10 new items.
+   - If each draw is recorded twice, as when a queue delivers it again, it stops after 5 pages.
+   - If 15 pages are read, and it gets a fresh start and is read from its first page again, it stops
+     at page 10, before it reaches anything new.
+9. **A source that fails quickly can take nearly every draw.** A's draws are empty and cost 1e-6, as
+   a refused call's might in seconds, and B's have 20 new items. A was advised 419,790 times while B
+   got 100 draws. That wastes little cost, but would flood a site that's down. It goes with gap 2's
+   question of what to record for a draw that failed.
+
 ## 2027-01-09, at d369f77
 **No bug was found.**
 
