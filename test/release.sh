@@ -38,3 +38,112 @@ expect_same "$(tail -n 1 "$work/dice/printed")" "97 faces were found, and 5 came
 readme_example 2 | release marsh
 expect_same "$(cat "$work/marsh/printed")" \
   "Only the marsh is left, so come back when it has drained."
+
+# This prints a program that makes every call. It needs the types Source and Item, and the functions
+# `source` and `item`, which make a different one from each letter.
+every_call() {
+  cat << 'END'
+import local/novelty { Search }
+
+fn items(letters: Str) -> List<Item> { letters.char_list().map(item) }
+
+fn name(of: Source) -> Char {
+  ['A', 'B'].first_where(letter => source(letter) == of) else panic("only A and B are added")
+}
+
+fn print_advice(search: Search<Source, Item>) {
+  match search.advice() {
+    :draw(advised) => Console.print("draw {name(advised)}")
+    :wait => Console.print("wait")
+    :stop => Console.print("stop")
+  }
+}
+
+fn main() {
+  (a, b, g) = (source('A'), source('B'), item('g'))
+  var search = Search<Source, Item>.new(cutoff: 1.0)
+  search.add_source(a, min_draws: 1, is_fading: true)
+  search.add_source(b, min_draws: 1)
+  search.record(a, items("ab"))
+  search.record(a, items("cdefg"))
+  search.record(b, items("gh"))
+  search.fresh_start(b)
+  search.pause(b)
+  print_advice(search)
+
+  report = search.report(a)
+  Console.print("{report.recent().draws} recent draw, {report.recent().seen_once} seen once")
+  Console.print("optimistic yield {report.optimistic_yield}")
+
+  overlap = search.overlap(a, b)
+  Console.print("{overlap.both} in both, {overlap.only_first} in A, {overlap.only_second} in B")
+  Console.print("similarity {overlap.similarity() else panic("both have items")}")
+
+  Console.print("sources {search.sources().map(added => "{name(added)}").join(" and ")}")
+  Console.print("{search.distinct_items()} items")
+  finder = search.discoverer(g) else panic("g was found")
+  Console.print("g seen {search.times_seen(g)} times, credited to {name(finder)}")
+
+  search.add_source(b) catch problem { Console.print("{problem}") }
+  search.resume(b)
+  print_advice(search)
+}
+END
+}
+
+answers='draw A
+1 recent draw, 4 seen once
+optimistic yield 19
+1 in both, 6 in A, 1 in B
+similarity 0.125
+sources A and B
+8 items
+g seen 2 times, credited to A
+that source has already been added
+draw B'
+
+# A call that's added to the package has to be added to that program too.
+calls=$(sed -nE 's/^(pub|export) fn ([A-Za-z]+\.)?([a-z0-9_]+).*/\3/p' novelty.stet)
+[ -n "$calls" ] || fail "no call was found in novelty.stet"
+for call in $calls; do
+  every_call | grep -qF ".$call(" || fail "every_call never calls $call"
+done
+
+# Releases that program as the project $1, with the types on standard input.
+release_every_call() {
+  { every_call; cat; } | release "$1"
+  expect_same "$(cat "$work/$1/printed")" "$answers"
+
+  # Only a few types can be tried here, and a proof that works for those might fail for others. So
+  # the release mustn't depend on proving any of the package's claims.
+  grep -qE '^claims: [0-9]+, not proved here' "$work/$1/out/main.report" \
+    || fail "$1 had to prove the package's claims: $(cat "$work/$1/out/main.report")"
+}
+
+release_every_call texts << 'END'
+type Source = Text
+type Item = Text
+fn source(letter: Char) -> Source { "{letter}" }
+fn item(letter: Char) -> Item { "{letter}" }
+END
+
+release_every_call variant_and_numbers << 'END'
+type Source = north | south
+type Item = Int
+fn source(letter: Char) -> Source { if letter == 'A' { :north } else { :south } }
+fn item(letter: Char) -> Item { Int(letter) }
+END
+
+release_every_call numbers_and_record << 'END'
+type Source = Int
+data Item { genus: Text, species: Int }
+fn source(letter: Char) -> Source { Int(letter) }
+fn item(letter: Char) -> Item { Item { genus: "Carabus", species: Int(letter) } }
+END
+
+release_every_call nested << 'END'
+type Source = (Bool, List<Text?>)
+type Item = leaf(Char) | branch(List<Item>)
+fn source(letter: Char) -> Source { (true, [none, "{letter}"]) }
+fn item(letter: Char) -> Item { :branch([:leaf(letter)]) }
+END
