@@ -6,6 +6,9 @@
   breaks rule 4 or 11. A program that never pauses never gets `:wait`, but a `match` that lists every
   kind of advice needs one more arm. The alternative is `:stop`, with rule 3 and the spec changed to
   leave out paused sources.
+- **Does rule 13 have to cover a program that says `must not panic`?** Here it doesn't. That line
+  rejects any count that could overflow 64 bits, such as a source's draws. Ruling that out would take
+  a limit, and a new reason to refuse a draw. `must only panic explicitly` works.
 
 ## Rules that must always hold
 1. Each distinct item is credited as a discovery exactly once, to the source that produced it first.
@@ -27,6 +30,8 @@
     credit.
 11. I'm never sent to a source that I've paused.
 12. Pausing and resuming change no count, cost, estimate or credit.
+13. Importing the package never keeps my program from being released, whichever calls it makes and
+    whatever types its sources and items have. I need no extra step or claim.
 
 ## Other rules
 - An item that one draw lists twice is seen once.

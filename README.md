@@ -36,6 +36,9 @@ fn main() {
 Sources and items can be of any type that can be a Map's key, such as Text, Int or your own variant.
 demo/main.stet is a longer example, which `stet run demo/main.stet` runs.
 
+`stet release` ships your program with no extra step or claim. It may say `must only panic
+explicitly`, but not `must not panic`, which rejects the package's counts because they could overflow.
+
 | Call | What it does |
 |-|-|
 | `Search<Source, Item>.new(cutoff, optimism = 3.0)` | Starts a search. The cutoff is the lowest yield worth having, in new items per unit of cost. At 0, a search that has a source never stops. The optimism is from 0 to 1e12. |
@@ -199,8 +202,12 @@ Where the proofs stop:
   that's less than about 1e-16 of its source's total adds nothing to that total, and a recent cost
   that would round up to infinity is reported as the largest float.
 - They cover calls that return. That a count doesn't overflow 64 bits is checked at run time.
+- The other "unproved guards" that `stet add` counts are proved never to fail, where sources and
+  items are both Texts. Your program still checks them as it runs.
 
 ## What's only tested
+- That a program can be released. test/release.sh adds the package to new projects, and releases both
+  examples above, and a program that makes every call with four pairs of types.
 - A `Problem`'s message, and the default cost, minimum, optimism and fading.
 - How close a fading source's recent cost is to adding up its recent draws in order, and that a
   million draws of one, with advice after each, take under 10 seconds.

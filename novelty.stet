@@ -1,9 +1,9 @@
 // Directs effort among sources by each one's chance of yielding something never seen before, and
 // says when further searching has stopped being worthwhile.
 
+// The line `must only panic explicitly` is in proved.stet. Here, it would have each user's release
+// check the guards again for their own types, which fails for those that follow from claims.
 pub module
-
-must only panic explicitly
 
 import ./estimate { Optimism, min_cost }
 import ./ledger { Ledger, Tally, without_repeats }
@@ -663,6 +663,8 @@ pub fn Search.times_seen(self, item: Item) -> Int { @ledger.times_seen(item) }
 pub fn Search.discoverer(self, item: Item) -> Source? { @efforts.key_at(try @ledger.finder(item)) }
 
 fn Search.position(self, source: Source) -> Size fails Problem {
+  claim if succeeds { result < @efforts.size }  // This spares each caller a guard.
+
   @efforts.position(source) else fail :unknown_source
 }
 

@@ -1,6 +1,10 @@
 // Laws about a whole search, stated in terms of the draws that it was given. This file is only here
 // for its proofs, which also check the package's claims for sources and items that are Texts.
-import ./novelty { Advice, Overlap, Problem, Report, Search }
+
+// This covers the whole package, and has no effect on its users, since they don't load this file.
+must only panic explicitly
+
+import ./novelty { Advice, Problem, Search }
 
 pub data Draw { source: Text, items: List<Text>, cost: F64 }
 pub data Outcome { search: Search<Text, Text>, discoveries: List<Text> }
@@ -109,11 +113,23 @@ fn make_call(edit search: Search<Text, Text>, call: Call) fails Problem {
   }
 }
 
-// A generic method is only proved for the types that something calls it with.
-pub fn read_all(
-  search: Search<Text, Text>,
-  first: Text,
-  second: Text,
-) -> (Advice<Text>, Report, Overlap, Size) fails Problem {
-  (search.advice(), search.report(first), search.overlap(first, second), search.distinct_items())
+// A generic method's claims and guards are only proved for the types that something calls it with.
+pub fn make_every_call(text: Text, number: Int) fails Problem {
+  make_every_call_with(text, text)
+  make_every_call_with(number, number)
+  make_every_call_with(number, text)
+}
+
+fn make_every_call_with<Source: Key + Copy + Owned, Item: Key + Copy + Owned>(
+  source: Source,
+  item: Item,
+) fails Problem {
+  var search = Search<Source, Item>.new(cutoff: 1.0)
+  search.add_source(source)
+  search.record(source, [item])
+  search.fresh_start(source)
+  search.pause(source)
+  search.resume(source)
+  _ = (search.advice(), search.report(source).recent(), search.overlap(source, source).similarity())
+  _ = (search.sources(), search.distinct_items(), search.times_seen(item), search.discoverer(item))
 }

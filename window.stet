@@ -72,7 +72,8 @@ pub spec fn Window.can_add(self, draw: Draw) -> Bool {
 }
 
 // Adds a draw, and returns the one that has stopped being recent, if any has.
-pub fn Window.add(edit self, draw: Draw) -> Draw? {
+// If this were `pub`, each user's release would have to prove its `proved require` again.
+internal fn Window.add(edit self, draw: Draw) -> Draw? {
   proved require @can_add(draw)
 
   claim @is_fading == old @is_fading and identical(@history, old @history + [draw])

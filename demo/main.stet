@@ -1,5 +1,8 @@
 // A beetle survey of four habitats. It goes on until no habitat is likely to give one new species
 // for ten hours of trapping.
+
+must only panic explicitly
+
 import novelty { Search }
 import random
 

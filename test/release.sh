@@ -102,11 +102,14 @@ g seen 2 times, credited to A
 that source has already been added
 draw B'
 
-# A call that's added to the package has to be added to that program too.
+# A call that's added to the package has to be added to that program too, and to proved.stet,
+# where its guards are proved.
 calls=$(sed -nE 's/^(pub|export) fn ([A-Za-z]+\.)?([a-z0-9_]+).*/\3/p' novelty.stet)
 [ -n "$calls" ] || fail "no call was found in novelty.stet"
 for call in $calls; do
   every_call | grep -qF ".$call(" || fail "every_call never calls $call"
+  sed -n '/^fn make_every_call_with/,/^}/p' proved.stet | grep -qF ".$call(" \
+    || fail "make_every_call_with in proved.stet never calls $call"
 done
 
 # Releases that program as the project $1, with the types on standard input.
