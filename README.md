@@ -207,7 +207,9 @@ Where the proofs stop:
 
 ## What's only tested
 - That a program can be released. test/release.sh adds the package to new projects, and releases both
-  examples above, and a program that makes every call with four pairs of types.
+  examples above, and a program that makes every call with four pairs of types. None of those
+  proves the package's claims again. A program with claims of its own does, for its own types, which
+  adds about 15 seconds to its first release. One such program is released too.
 - A `Problem`'s message, and the default cost, minimum, optimism and fading.
 - How close a fading source's recent cost is to adding up its recent draws in order, and that a
   million draws of one, with advice after each, take under 10 seconds.

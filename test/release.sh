@@ -150,3 +150,19 @@ type Item = leaf(Char) | branch(List<Item>)
 fn source(letter: Char) -> Source { (true, [none, "{letter}"]) }
 fn item(letter: Char) -> Item { :branch([:leaf(letter)]) }
 END
+
+# A program with any claim of its own does prove some of the package's again, for its own types.
+{ every_call; cat; } << 'END' | release with_a_claim
+type Source = north | south
+data Item { genus: Text, species: Int }
+fn source(letter: Char) -> Source { if letter == 'A' { :north } else { :south } }
+fn item(letter: Char) -> Item { Item { genus: "Carabus", species: Int(letter) } }
+
+pub fn advice_without(edit search: Search<Source, Item>, flooded: Source) -> Source? {
+  claim if succeeds { result != flooded }
+
+  search.pause(flooded)
+  if search.advice() is :draw(advised) { advised } else { none }
+}
+END
+expect_same "$(cat "$work/with_a_claim/printed")" "$answers"
