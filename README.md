@@ -76,8 +76,8 @@ At an optimism of 0 there's no bonus, so a source with nothing seen once may nev
 even if the cutoff is 0.
 
 The estimate assumes that a source's recent draws are independent and alike. It lags behind a source
-that changes, and is too hopeful of a finite one that never repeats itself. The next section has a
-remedy for each.
+that changes, and is too hopeful of a finite one that never repeats itself. "Sources that change or
+run dry" has a remedy for each.
 
 The bonus also assumes that items turn up independently. It's too small for those that come in
 clumps, as a test's branches or a site's pages do, so such a source is more often left early. If its
@@ -86,6 +86,17 @@ finds come in rare bursts, meeting one isn't enough: give it the minimum draws t
 `record` takes time in proportion to its items on average, `advice` to the number of sources, and
 `overlap` to the smaller source's items. Every distinct item is kept in memory, so report a hash of a
 large one. A search that found a million short texts in 330,000 draws took about a second and 140 MB.
+
+## Sources that repeat by design
+**Every repeat is taken as a sign of running dry,** so one that's there by design ends a search early.
+At a cutoff of 1, a listing of 1,000 pages of 20 items is read to its end. With a mirror as a second
+source, the advice is to stop with 200 of its 20,000 items.
+- Record each draw or page just once, even if it's delivered twice, or you read it again after a
+  fresh start.
+- Treat mirrors as one source.
+- Leave out items that repeat only by design, such as those that a page shares with the one before.
+
+Times seen and overlaps then won't count those repeats.
 
 ## Sources that change or run dry
 **Call `fresh_start` when you know that a source has changed,** as in a new season, or after a new
