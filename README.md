@@ -45,7 +45,7 @@ explicitly`, but not `must not panic`, which rejects the package's counts becaus
 | `add_source(source, min_draws = 10, is_fading = false)` | Adds a source, at any point in the search. A fading one is judged by the later half of its draws. |
 | `fresh_start(source)` | Says that a source has changed, so that it's judged by its draws from now on. |
 | `pause(source)`, `resume(source)` | Keep a source out of the advice while it's out of reach, and let it back in. |
-| `record(source, items, cost = 1.0)` | Records one draw, and returns the items that are new. Record empty draws too. The cost is in any one unit, and must be at least 1e-30. |
+| `record(source, items, cost = 1.0)` | Records one draw, and returns the items that are new. Record empty draws too, but not an attempt that failed because its source was out of reach. The cost is in any one unit, and must be at least 1e-30. |
 | `advice()` | Returns `:draw(source)` or `:stop`, or `:wait` if the only sources worth a draw are paused. |
 | `report(source)` | Returns a source's totals for the whole search, its estimates, and whether it `is_fading` and `is_paused`. Its `recent()` has the `draws`, `cost`, `sightings` and `seen_once` that the estimates come from, and the `draws_since_fresh_start`. |
 | `overlap(first, second)` | Counts the distinct items that `both` have produced, `only_first` and `only_second`. Its `similarity()` is the share that both have. |
@@ -124,6 +124,11 @@ whole search.
 **Call `pause` when you can't draw from a source for now,** as when a site is rate-limited or a plot
 is flooded, and `resume` when you can again. Meanwhile the next draw is chosen among the others, even
 if the paused source is untried or short of its minimum.
+
+**An empty draw is one that worked and found nothing.** An attempt that failed because its source was
+out of reach isn't a draw, so don't record it, and pause the source until it's back. If it's recorded,
+a costly timeout can get a rich source given up, and cheap refusals can send nearly every draw to a
+site that's down.
 
 A pause doesn't finish a search. If the only sources worth a draw are paused, the advice is `:wait`.
 A loop on `while search.advice() is :draw(source)` would end there too, so a program that pauses

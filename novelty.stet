@@ -364,7 +364,8 @@ spec fn Search.differs_only_in_pause(self, before: Search<Source, Item>, source:
 }
 
 // Records the items that one draw produced and what it cost. Returns those that had never been seen
-// before, each once, in the order given. A draw that produced nothing should be recorded too.
+// before, each once, in the order given. A draw that worked and found nothing should be recorded
+// too. If an attempt failed because its source was out of reach, call `pause` instead.
 pub fn Search.record(
   edit self,
   source: Source,
