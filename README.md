@@ -81,7 +81,9 @@ run dry" has a remedy for each.
 
 The bonus also assumes that items turn up independently. It's too small for those that come in
 clumps, as a test's branches or a site's pages do, so such a source is more often left early. If its
-finds come in rare bursts, meeting one isn't enough: give it the minimum draws to meet about 15.
+finds come in rare bursts, meeting one isn't enough: give it the minimum draws to meet about 15, or
+**about 30 if it fades,** since only half of them stay recent. With 100 items in one draw of 100, at a
+cutoff of 0.5, a fading source was left within 5,000 draws in 16% of runs with 15, and in 3% with 30.
 
 `record` takes time in proportion to its items on average, `advice` to the number of sources, and
 `overlap` to the smaller source's items. Every distinct item is kept in memory, so report a hash of a
@@ -237,7 +239,8 @@ Where the proofs stop:
   turn up independently, the estimate is within 10% on average, and at most one source in 40 is left
   too early. One uneven search finds over three times as much as taking turns does. One bursty
   source at twice the cutoff is left at most once in 100, if its minimum covers 15 bursts. None of
-  those sources fades. That's evidence, and no guarantee for your sources.
+  those sources fades. One with rarer bursts that does is left at most once in 20, if its minimum
+  covers 30. That's evidence, and no guarantee for your sources.
 
 As a check on the claims themselves, searches are also compared after every call with a model that
 recounts every draw. Of 500 searches with up to eight sources, at least 75 have to meet each kind of

@@ -89,15 +89,20 @@ test "following the advice finds far more than taking turns" {
   expect advised.distinct_items() > 3 * in_turn.distinct_items()
 }
 
-// Says whether a source is given up within 1,000 draws, though its yield is always twice the
-// cutoff. One draw in 20 has 20 new items, and the others have nothing.
-fn is_bursty_source_left(min_draws: Size, edit rng: random.Rng) -> Bool {
+// Says whether a source is given up within about 50 bursts, though its yield is always twice the
+// cutoff. One draw in `burst` has that many new items, and the others have nothing.
+fn is_bursty_source_left(
+  burst: Size,
+  min_draws: Size,
+  is_fading: Bool,
+  edit rng: random.Rng,
+) -> Bool {
   var search = Search<Int, Int>.new(cutoff: 0.5)
-  search.add_source(0, min_draws)
-  for turn in 0..1000 {
+  search.add_source(0, min_draws, is_fading)
+  for turn in 0..50 * burst {
     if search.advice() is :stop { return true }
-    burst = if rng.below(20) == 0 { 20 } else { 0 }
-    search.record(0, List.filled_by(burst, i => turn * 20 + i))
+    found = if rng.below(burst) == 0 { burst } else { 0 }
+    search.record(0, List.filled_by(found, i => turn * burst + i))
   }
 
   false
@@ -105,6 +110,21 @@ fn is_bursty_source_left(min_draws: Size, edit rng: random.Rng) -> Bool {
 
 test "a minimum that covers 15 bursts keeps a bursty source from being left early" {
   var rng = random.new(3), left = 0
-  for _ in 0..400 { left += Int(is_bursty_source_left(300, edit rng)) }
+  for _ in 0..400 {
+    left += Int(is_bursty_source_left(20, 300, is_fading: false, edit rng))
+  }
+
   expect left <= 4
+}
+
+test "a bursty source that fades needs a minimum that covers 30 bursts" {
+  set_time_limit(120s)
+  var rng = random.new(4), left_with_15 = 0, left_with_30 = 0
+  for _ in 0..400 {
+    left_with_15 += Int(is_bursty_source_left(100, 1500, is_fading: true, edit rng))
+    left_with_30 += Int(is_bursty_source_left(100, 3000, is_fading: true, edit rng))
+  }
+
+  // That's over one run in 10, against at most one in 20.
+  expect left_with_15 > 40 and left_with_30 <= 20
 }
