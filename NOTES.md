@@ -45,7 +45,7 @@
 - After a fresh start a source owes its minimum draws again, and keeps its place in the order. Which
   short source is least drawn goes by draws since then. A fresh start of an untried source changes
   nothing, and one of an unknown source is refused.
-- Only a fading source's memory grows with its draws.
+- Only a fading source's memory grows with its draws. Every source's grows with its distinct items.
 - A source isn't paused when it's added, and only resuming it ends a pause. Its draws and fresh starts
   are accepted and count as usual, and its items are still known. Its report says that it's paused.
 - A resumed source competes at once, on its figures as they stand, and has kept its place in the

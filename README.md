@@ -89,6 +89,11 @@ cutoff of 0.5, a fading source was left within 5,000 draws in 16% of runs with 1
 `overlap` to the smaller source's items. Every distinct item is kept in memory, so report a hash of a
 large one. A search that found a million short texts in 330,000 draws took about a second and 140 MB.
 
+**Memory also grows with each source's own distinct items,** even those that another source found
+first, by about 30 bytes for each. 100,000 whole numbers from one source took 14 MB, and the same ones
+from each of 100 sources took 305 MB. Hashes don't help with that, so allow for it, or treat sources
+that give much the same items as one.
+
 ## Sources that repeat by design
 **Every repeat is taken as a sign of running dry,** so one that's there by design ends a search early.
 At a cutoff of 1, a listing of 1,000 pages of 20 items is read to its end. With a mirror as a second
@@ -117,7 +122,7 @@ only its own draws age it.
 
 A fading source keeps up to 40 bytes for each recent draw, however many items that had. With spare
 capacity, allow 20 to 45 MB for a million draws. A fresh start frees that. Any other source's memory
-doesn't grow with its draws.
+grows only with its distinct items, and not with its draws.
 
 Neither forgets anything. Discoveries, credit, times seen, overlaps and refusals of costs go by the
 whole search.
