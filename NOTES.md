@@ -1,11 +1,6 @@
 # Notes
 
 ## Open questions about the spec
-- **What's the advice when only paused sources are worth a draw?** Here it's a third answer, `:wait`.
-  Choosing among the others alone would give `:stop`, which breaks rule 3, and naming any source
-  breaks rule 4 or 11. A program that never pauses never gets `:wait`, but a `match` that lists every
-  kind of advice needs one more arm. The alternative is `:stop`, with rule 3 and the spec changed to
-  leave out paused sources.
 - **Does rule 13 have to cover a program that says `must not panic`?** Here it doesn't. That line
   rejects any count that could overflow 64 bits, such as a source's draws. Ruling that out would take
   a limit, and a new reason to refuse a draw. `must only panic explicitly` works.
@@ -32,6 +27,8 @@
 12. Pausing and resuming change no count, cost, estimate or credit.
 13. Importing the package never keeps my program from being released, whichever calls it makes and
     whatever types its sources and items have. I need no extra step or claim.
+14. I'm told to wait exactly when some source is worth a draw, and every such source is paused. A
+    program that lists every kind of advice has to cover that, even if it never pauses.
 
 ## Other rules
 - An item that one draw lists twice is seen once.
@@ -52,7 +49,6 @@
   order. Resuming isn't a fresh start.
 - Pausing a paused source changes nothing, and nor does resuming one that isn't paused. Either call
   refuses an unknown source.
-- I'm told to wait exactly when some source is worth a draw, and every such source is paused.
 - A tie between sources goes to the one that was added first.
 - An untried source that isn't paused is advised even if its minimum is 0.
 - A search with no sources advises stopping.
