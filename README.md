@@ -90,7 +90,7 @@ cutoff of 0.5, a fading source was left within 5,000 draws in 16% of runs with 1
 large one. A search that found a million short texts in 330,000 draws took about a second and 140 MB.
 
 **Memory also grows with each source's own distinct items,** even those that another source found
-first, by about 30 bytes for each. 100,000 whole numbers from one source took 14 MB, and the same ones
+first, by about 30 bytes for each. 100,000 whole numbers from one source took 8 MB, and the same ones
 from each of 100 sources took 305 MB. Hashes don't help with that, so allow for it, or treat sources
 that give much the same items as one.
 
