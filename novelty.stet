@@ -664,6 +664,12 @@ pub fn Search.times_seen(self, item: Item) -> Int { @ledger.times_seen(item) }
 pub fn Search.discoverer(self, item: Item) -> Source? { @efforts.key_at(try @ledger.finder(item)) }
 
 fn Search.position(self, source: Source) -> Size fails Problem {
+  claim if @efforts.position(source) is some(at) {
+    succeeds and result == at
+  } else {
+    fails :unknown_source
+  }
+
   claim if succeeds { result < @efforts.size }  // This spares each caller a guard.
 
   @efforts.position(source) else fail :unknown_source
