@@ -1,6 +1,6 @@
 // Pausing and resuming, as a program that imports the package sees them.
 import novelty { Overlap, Report, Search }
-import ./following { draw_blanks }
+import ./helpers { draw_blanks }
 
 fn three_sources(min_draws: Size) -> Search<Text, Text> {
   var search = Search<Text, Text>.new(cutoff: 1.0)

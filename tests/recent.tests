@@ -1,6 +1,6 @@
 // Fresh starts and fading, as a program that imports the package sees them.
 import novelty { Overlap, Recent, Report, Search }
-import ./following { draw_blanks }
+import ./helpers { draw_blanks }
 
 test "after a fresh start, a source is judged by its later draws alone" {
   var search = Search<Text, Text>.new(cutoff: 1.0)
