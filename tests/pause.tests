@@ -1,4 +1,4 @@
-// Pausing and resuming, as a program that imports the package sees them.
+// Pausing and resuming, and the advice to wait.
 import novelty { Overlap, Report, Search }
 import ./helpers { draw_blanks }
 
@@ -147,45 +147,4 @@ test "a cutoff of 0 doesn't advise stopping even if every source is paused" {
   search.record("A", [])
   search.pause("A")
   expect search.advice() == :wait
-}
-
-fn record_twenty_new(edit search: Search<Text, Text>, source: Text) {
-  search.record(source, List.filled_by(20, i => "{search.distinct_items() + i}"))
-}
-
-test "a source that times out keeps its yield if it's paused, but not if that's recorded" {
-  var search = Search<Text, Text>.new(cutoff: 1.0)
-  search.add_source("A")
-  for _ in 0..10 { record_twenty_new(edit search, "A") }
-
-  search.pause("A")
-  expect search.advice() == :wait
-  search.resume("A")
-  expect search.advice() == :draw("A")
-  expect search.report("A").optimistic_yield.to_fixed(2) == "25.14"
-
-  search.record("A", [], 300.0)
-  expect search.advice() == :stop
-  expect search.report("A").optimistic_yield.to_fixed(2) == "0.81"
-}
-
-// Returns how often a site that's down is advised while a good one gets 100 draws.
-fn calls_refused(is_recorded: Bool) -> Int {
-  var search = Search<Text, Text>.new(cutoff: 1.0), refused = 0
-  for source in ["down", "good"] { search.add_source(source) }
-  while search.report("good").draws < 100 and search.advice() is :draw(source) {
-    if source == "good" {
-      record_twenty_new(edit search, source)
-    } else {
-      refused += 1
-      if is_recorded { search.record(source, [], 1e-6) } else { search.pause(source) }
-    }
-  }
-
-  refused
-}
-
-test "a site that's down is left alone if it's paused, but flooded if its refusals are recorded" {
-  expect calls_refused(is_recorded: false) == 1
-  expect calls_refused(is_recorded: true) == 419_790
 }

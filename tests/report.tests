@@ -1,5 +1,5 @@
 // A source's estimates, and the overlap of two sources.
-import novelty { Overlap }
+import novelty { Overlap, Recent, Report, Search }
 import ./helpers { survey }
 
 test "a source's estimates fall when another source sees its items" {
@@ -19,6 +19,27 @@ test "an untried source has no estimate, and might yield anything" {
   report = survey([:marsh]).report(:marsh)
   expect report.chance_of_new is none and report.expected_yield is none
   expect report.optimistic_yield == F64.infinity()
+}
+
+test "a report that's built without recent figures equals that of a source whose draws all are" {
+  var search = Search<Text, Text>.new(cutoff: 1.0)
+  search.add_source("A")
+  search.record("A", ["a"], 2.0)
+  expect search.report("A") == Report {
+    min_draws: 10,
+    draws: 1,
+    cost: 2.0,
+    sightings: 1,
+    distinct_items: 1,
+    discoveries: 1,
+    seen_once: 1,
+    chance_of_new: 1.0,
+    expected_yield: 0.5,
+    optimistic_yield: 6.5,
+  }
+
+  expect search.report("A").recent()
+    == Recent { draws_since_fresh_start: 1, draws: 1, cost: 2.0, sightings: 1, seen_once: 1 }
 }
 
 test "overlap counts the items that two sources share, whoever found them" {
