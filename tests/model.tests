@@ -1,5 +1,5 @@
 // Compares a Search with a model that keeps every draw, and works each answer out from scratch.
-import novelty { Advice, Overlap, Recent, Report, Search }
+import novelty { Advice, Overlap, Problem, Recent, Report, Search }
 import random
 
 type Site = Int
@@ -118,30 +118,28 @@ fn add_to_both(
   }
 }
 
-fn fresh_start_in_both(edit search: Search<Site, Bird>, edit model: Model, site: Site) {
-  if model.minimums.has(site) {
-    search.fresh_start(site)
-    model.started_at[site] = model.draws.size
-  } else {
-    expect search.fresh_start(site) fails :unknown_source
+// The calls that take just a site.
+type Change = fresh_start | pause | resume
+
+fn change_search(edit search: Search<Site, Bird>, site: Site, change: Change) {
+  match change {
+    :fresh_start => search.fresh_start(site)
+    :pause => search.pause(site)
+    :resume => search.resume(site)
   }
 }
 
-fn pause_in_both(edit search: Search<Site, Bird>, edit model: Model, site: Site) {
-  if model.minimums.has(site) {
-    search.pause(site)
-    model.paused.add(site)
-  } else {
-    expect search.pause(site) fails :unknown_source
+fn change_both(edit search: Search<Site, Bird>, edit model: Model, site: Site, change: Change) {
+  if not model.minimums.has(site) {
+    expect change_search(edit search, site, change) fails :unknown_source
+    return
   }
-}
 
-fn resume_in_both(edit search: Search<Site, Bird>, edit model: Model, site: Site) {
-  if model.minimums.has(site) {
-    search.resume(site)
-    model.paused.retain(other => other != site)
-  } else {
-    expect search.resume(site) fails :unknown_source
+  change_search(edit search, site, change)
+  match change {
+    :fresh_start => model.started_at[site] = model.draws.size
+    :pause => model.paused.add(site)
+    :resume => model.paused.retain(other => other != site)
   }
 }
 
@@ -198,9 +196,9 @@ test "a search agrees with the model after every step" (
     match step {
       :add(site, minimum, is_fading) =>
         add_to_both(edit search, edit model, site, minimum, is_fading)
-      :fresh_start(site) => fresh_start_in_both(edit search, edit model, site)
-      :pause(site) => pause_in_both(edit search, edit model, site)
-      :resume(site) => resume_in_both(edit search, edit model, site)
+      :fresh_start(site) => change_both(edit search, edit model, site, :fresh_start)
+      :pause(site) => change_both(edit search, edit model, site, :pause)
+      :resume(site) => change_both(edit search, edit model, site, :resume)
       :draw(site, birds, half_costs) => {
         record_in_both(edit search, edit model, Draw {
           site,
@@ -265,7 +263,7 @@ fn take_likely_step(
   edit rng: random.Rng,
 ) {
   if do_sources_change and rng.below(10) == 0 {
-    fresh_start_in_both(edit search, edit model, rng.below(8))
+    change_both(edit search, edit model, rng.below(8), :fresh_start)
     return
   }
 
@@ -295,25 +293,47 @@ fn random_model(edit rng: random.Rng) -> Model {
   }
 }
 
-// Nothing says how far generated steps get, so this test makes its own and counts what they meet.
-// It fails if a change to them or to the rules leaves a kind of decision seldom tried.
+// Compares 500 searches with the model after each of their steps. Returns those of the `cases` that
+// fewer than 75 of the searches met.
+//
+// Nothing says how far generated steps get, so these tests make their own and count what they meet.
+// They fail if a change to the steps or to the rules leaves a case seldom tried.
+fn seldom_met<Case: Key + Copy + Owned>(
+  cases: [Case],
+  steps: Size,
+  take_step: fn(edit Search<Site, Bird>, edit Model, edit random.Rng) fails Problem,
+  cases_in: fn(Model) -> List<Case>,
+) -> List<Case> {
+  var rng = random.new(1), searches_with = Map<Case, Int>()
+  for _ in 0..500 {
+    var model = random_model(edit rng)
+    var search = Search<Site, Bird>.new(model.cutoff, model.optimism), met = Set<Case>()
+    for _ in 0..steps {
+      take_step(edit search, edit model, edit rng)
+      expect_same(search, model)
+      met.extend(cases_in(model))
+    }
+
+    for case in met { searches_with.increment(case) }
+  }
+
+  cases.filter(case => (searches_with.get(case) else 0) < 75)
+}
+
 test "longer searches agree with the model, and meet every kind of decision often" {
   set_time_limit(120s)
   do_sources_change = each(false, true)
-  var rng = random.new(1), searches_with = Map<Situation, Int>()
-  for _ in 0..500 {
-    var model = random_model(edit rng)
-    var search = Search<Site, Bird>.new(model.cutoff, model.optimism), met = Set<Situation>()
-    for _ in 0..40 {
-      take_likely_step(edit search, edit model, do_sources_change, edit rng)
-      expect_same(search, model)
-      met.extend(model.situations())
-    }
-
-    for situation in met { searches_with.increment(situation) }
-  }
-
-  expect Situation.all.filter(situation => (searches_with.get(situation) else 0) < 75) == []
+  expect seldom_met(
+    Situation.all,
+    steps: 40,
+    (edit search, edit model, edit rng) => take_likely_step(
+      edit search,
+      edit model,
+      do_sources_change,
+      edit rng,
+    ),
+    model => model.situations(),
+  ) == []
 }
 
 // What pauses can do to the advice, by why a paused site would otherwise have been next.
@@ -324,38 +344,33 @@ type PauseEffect =
   | waited_for_with_best_yield
   | stop_despite_pause
 
-fn Model.pause_effect(self) -> PauseEffect? {
-  if @paused.is_empty() { return none }
-  :draw(site) = @choose_among(@minimums.keys()) else return :stop_despite_pause
-  if not @paused.has(site) { return none }
+fn Model.pause_effects(self) -> List<PauseEffect> {
+  if @paused.is_empty() { return [] }
+  :draw(site) = @choose_among(@minimums.keys()) else return [:stop_despite_pause]
+  if not @paused.has(site) { return [] }
 
   is_short = @recent(site).draws_since_fresh_start < @minimums[site]
   if @advice() is :wait {
-    if is_short { :waited_for_while_short } else { :waited_for_with_best_yield }
+    if is_short { [:waited_for_while_short] } else { [:waited_for_with_best_yield] }
   } else {
-    if is_short { :passed_over_while_short } else { :passed_over_with_best_yield }
+    if is_short { [:passed_over_while_short] } else { [:passed_over_with_best_yield] }
+  }
+}
+
+fn take_step_with_pauses(edit search: Search<Site, Bird>, edit model: Model, edit rng: random.Rng) {
+  match rng.below(6) {
+    0 => change_both(edit search, edit model, rng.below(8), :pause)
+    1 => change_both(edit search, edit model, rng.below(8), :resume)
+    else => take_likely_step(edit search, edit model, do_sources_change: true, edit rng)
   }
 }
 
 test "longer searches with pauses agree with the model, and meet each effect of one often" {
   set_time_limit(120s)
-  var rng = random.new(1), searches_with = Map<PauseEffect, Int>()
-  for _ in 0..500 {
-    var model = random_model(edit rng)
-    var search = Search<Site, Bird>.new(model.cutoff, model.optimism), met = Set<PauseEffect>()
-    for _ in 0..60 {
-      match rng.below(6) {
-        0 => pause_in_both(edit search, edit model, rng.below(8))
-        1 => resume_in_both(edit search, edit model, rng.below(8))
-        else => take_likely_step(edit search, edit model, do_sources_change: true, edit rng)
-      }
-
-      expect_same(search, model)
-      if model.pause_effect() is some(effect) { met.add(effect) }
-    }
-
-    for effect in met { searches_with.increment(effect) }
-  }
-
-  expect PauseEffect.all.filter(effect => (searches_with.get(effect) else 0) < 75) == []
+  expect seldom_met(
+    PauseEffect.all,
+    steps: 60,
+    take_step_with_pauses,
+    model => model.pause_effects(),
+  ) == []
 }
