@@ -82,3 +82,33 @@ test "a recent cost stays finite when the total is only just finite" {
     expect search.report("A").recent().cost.is_finite()
   }
 }
+
+test "a source that was given up is advised again once its costly draw has faded" {
+  var search = Search<Text, Text>.new(cutoff: 1.0)
+  search.add_source("A", min_draws: 1, is_fading: true)
+  search.record("A", [], 1.0)
+  search.record("A", [], 100.0)
+  expect search.advice() == :stop
+  search.record("A", [])
+  expect search.advice() == :stop and search.report("A").recent().cost == 101.0
+
+  search.record("A", [])
+  report = search.report("A")
+  expect report.recent().cost == 2.0 and report.optimistic_yield == 4.5
+  expect search.advice() == :draw("A")
+}
+
+test "a refused draw doesn't age a fading source" {
+  var search = Search<Text, Text>.new(cutoff: 1.0)
+  search.add_source("A", min_draws: 1, is_fading: true)
+  for item in ["a", "b", "c"] { search.record("A", [item]) }
+  before = search.report("A")
+  expect before.draws == 3 and before.recent().draws == 2 and before.recent().seen_once == 2
+
+  expect search.record("A", ["b", "d"], 0.0) fails :bad_cost
+  expect search.report("A") == before and search.times_seen("b") == 1
+
+  expect search.record("A", ["d"]) == ["d"]
+  after = search.report("A")
+  expect after.draws == 4 and after.recent().draws == 2 and after.recent().seen_once == 2
+}

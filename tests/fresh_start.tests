@@ -52,3 +52,18 @@ test "a cost is refused by the total for the whole search, even after a fresh st
   search.fresh_start("A")
   expect search.record("A", [], F64.max_value()) fails :bad_cost
 }
+
+test "another source's draw lowers what's seen once both before and after a fresh start" {
+  var search = Search<Text, Text>.new(cutoff: 1.0)
+  for source in ["A", "B"] { search.add_source(source, min_draws: 1) }
+  search.record("A", ["a", "b"])
+  search.fresh_start("A")
+  search.record("A", ["c", "d"])
+  expect search.record("B", ["a", "c"]).is_empty()
+
+  report = search.report("A")
+  expect report.seen_once == 2 and report.recent().seen_once == 1
+  expect report.chance_of_new == 0.5 and report.optimistic_yield == 13.0
+  expect search.report("B").optimistic_yield == 9.0 and search.advice() == :draw("A")
+  expect ["a", "c"].all(item => search.times_seen(item) == 2 and search.discoverer(item) == "A")
+}

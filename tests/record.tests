@@ -26,3 +26,9 @@ test "a draw with a bad cost changes nothing" {
   expect search.record(:marsh, ["heron", "rail"], cost) fails :bad_cost
   expect search.report(:marsh) == before and search.distinct_items() == 1
 }
+
+test "an unknown source is named before a bad cost" {
+  var search = survey([:marsh], cutoff: 1.0)
+  expect search.record(:shore, ["a"], 0.0) fails :unknown_source
+  expect search.distinct_items() == 0
+}

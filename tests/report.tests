@@ -62,3 +62,17 @@ test "sources that have produced nothing have no similarity" {
   expect search.overlap(:marsh, :shore) fails :unknown_source
   expect search.overlap(:shore, :marsh) fails :unknown_source
 }
+
+test "an overlap counts a source that has no items, or is paused, or has had a fresh start" {
+  var search = Search<Text, Text>.new(cutoff: 1.0)
+  for source in ["A", "B"] { search.add_source(source, min_draws: 1) }
+  search.record("A", ["a", "b"])
+  expect search.overlap("A", "B") == Overlap { both: 0, only_first: 2, only_second: 0 }
+  expect search.overlap("A", "B").similarity() == 0.0
+
+  search.pause("B")
+  search.record("B", ["a"])
+  search.fresh_start("B")
+  expect search.overlap("A", "B") == Overlap { both: 1, only_first: 1, only_second: 0 }
+  expect search.overlap("A", "B").similarity() == 0.5
+}

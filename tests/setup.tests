@@ -45,3 +45,18 @@ test "each problem's message names what was wrong" {
   expect "{Problem.bad_cutoff}".contains("cutoff")
   expect "{Problem.bad_optimism}".contains("optimism")
 }
+
+test "a source that's added again keeps its settings and its pause" {
+  var search = Search<Text, Text>.new(cutoff: 1.0)
+  search.add_source("A", min_draws: 2, is_fading: true)
+  search.pause("A")
+  expect search.add_source("A", min_draws: 5, is_fading: false) fails :duplicate_source
+
+  report = search.report("A")
+  expect report.is_fading and report.is_paused and report.min_draws == 2
+  expect search.advice() == :wait
+}
+
+test "a bad cutoff is named before a bad optimism" {
+  expect Search<Text, Text>.new(cutoff: -1.0, optimism: -1.0) fails :bad_cutoff
+}
