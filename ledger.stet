@@ -19,11 +19,11 @@ pub type Ledger<Item: Key + Copy + Owned> {
   entries: Map<Item, Entry>,
   pub readonly tallies: List<Tally>,
   coverage: List<Set<Size>>,  // Each source's items, by their positions in `entries`.
-  draws: Int,
+  current_draw: Int,  // Draws from all sources are numbered from 1, and an entry has its last one.
 }
   claim @coverage.size == @tallies.size
   claim every _, entry in @entries {
-    entry.finder < @tallies.size and entry.times_seen >= 1 and entry.last_draw <= @draws
+    entry.finder < @tallies.size and entry.times_seen >= 1 and entry.last_draw <= @current_draw
   }
 
   // A source's set has only items that have been seen, and has all those that it found.
@@ -96,7 +96,7 @@ pub spec fn without_repeats<Item: Exact>(items: [Item]) -> [Item] {
 }
 
 pub fn Ledger.new() -> Ledger<Item> {
-  Ledger { entries: Map(), tallies: [], coverage: [], draws: 0 }
+  Ledger { entries: Map(), tallies: [], coverage: [], current_draw: 0 }
 }
 
 pub fn Ledger.add_source(edit self) {
@@ -226,7 +226,7 @@ pub fn Ledger.record(edit self, source: Size, items: [Item]) -> List<Item> {
         + if producer == source { without_repeats(items).size } else { 0 }
   }
 
-  @draws += 1
+  @current_draw += 1
   var discoveries = List<Item>()
   for at, item in items {
     invariant every other: Item { @is_in_current_draw(other) == items[..at].has(other) }
@@ -280,14 +280,14 @@ pub fn Ledger.record(edit self, source: Size, items: [Item]) -> List<Item> {
 }
 
 spec fn Ledger.is_in_current_draw(self, item: Item) -> Bool {
-  @entries.get(item)?.last_draw == @draws
+  @entries.get(item)?.last_draw == @current_draw
 }
 
 // Enters one item of the current draw, and returns whether it's a discovery.
 fn Ledger.sight(edit self, source: Size, item: Item) -> Bool {
   require source < @tallies.size
 
-  claim @tallies.size == old @tallies.size and @draws == old @draws
+  claim @tallies.size == old @tallies.size and @current_draw == old @current_draw
   claim result == ((old self).times_seen(item) == 0)
   claim every other: Item {
     @is_in_current_draw(other) == (other == item or (old self).is_in_current_draw(other))
@@ -326,7 +326,7 @@ fn Ledger.sight(edit self, source: Size, item: Item) -> Bool {
 
   position = @entries.position(item) else {
     @coverage[source].add(@entries.size)
-    @entries[item] = Entry { finder: source, times_seen: 1, last_draw: @draws }
+    @entries[item] = Entry { finder: source, times_seen: 1, last_draw: @current_draw }
     edit tally = @tallies[source]
     tally.sightings += 1
     tally.discoveries += 1
@@ -336,7 +336,7 @@ fn Ledger.sight(edit self, source: Size, item: Item) -> Bool {
   }
 
   edit entry = @entries.value_at(position)
-  if entry.last_draw == @draws { return false }  // This draw has already listed it.
+  if entry.last_draw == @current_draw { return false }  // This draw has already listed it.
   if entry.times_seen == 1 {
     edit of_finder = @tallies[entry.finder]
     of_finder.seen_once -= 1
@@ -344,7 +344,7 @@ fn Ledger.sight(edit self, source: Size, item: Item) -> Bool {
   }
 
   entry.times_seen += 1
-  entry.last_draw = @draws
+  entry.last_draw = @current_draw
   @tallies[source].sightings += 1
   if source != entry.finder { @coverage[source].add(position) }
 

@@ -7,7 +7,7 @@ pub module
 
 import ./estimate { Optimism, min_cost }
 import ./ledger { Ledger, Tally, without_repeats }
-import ./queue { Draw, cost_backward, cost_forward, is_cost_of }
+import ./queue { DrawSummary, cost_backward, cost_forward, is_cost_of }
 import ./window { Window }
 
 part proofs/recounting
@@ -98,23 +98,23 @@ pub fn Overlap.similarity(self) -> F64? {
 
 type Effort {
   min_draws: Size,
-  draws: Int = 0,
-  cost: F64 = 0.0,
+  total_draws: Int = 0,
+  total_cost: F64 = 0.0,
   window: Window,
   is_paused: Bool = false,
-} where cost >= 0.0 and cost.is_finite()
-  claim @window.draws <= @draws
-  claim @window.is_fading or @window.recent_cost <= @cost
-  claim if @window.recent().size == @draws { @window.recent_cost == @cost }
+} where total_cost >= 0.0 and total_cost.is_finite()
+  claim @window.draws_since_fresh_start <= @total_draws
+  claim @window.is_fading or @window.recent_cost <= @total_cost
+  claim if @window.recent_history().size == @total_draws { @window.recent_cost == @total_cost }
 
 // Charges a draw to the source, and returns the one that has stopped being recent, if any has.
-fn Effort.add(edit self, draw: Draw) -> Draw? {
-  proved require @window.can_add(draw), (@cost + draw.cost).is_finite()
+fn Effort.add(edit self, draw: DrawSummary) -> DrawSummary? {
+  proved require @window.can_add(draw), (@total_cost + draw.cost).is_finite()
 
-  claim @cost == old @cost + draw.cost
+  claim @total_cost == old @total_cost + draw.cost
 
-  @draws += 1
-  @cost += draw.cost
+  @total_draws += 1
+  @total_cost += draw.cost
   @window.add(draw)
 }
 
@@ -127,8 +127,12 @@ pub type Search<Source: Key + Copy + Owned, Item: Key + Copy + Owned> {
 }
   claim @efforts.size == @ledger.tallies.size
   claim every _, effort in @efforts {
-    effort.draws >= 0
-      and if effort.draws == 0 { effort.cost == 0.0 } else { effort.cost >= min_cost }
+    effort.total_draws >= 0
+      and if effort.total_draws == 0 {
+        effort.total_cost == 0.0
+      } else {
+        effort.total_cost >= min_cost
+      }
   }
 
   // The recent figures never exceed the totals, and equal them while every draw is recent.
@@ -142,7 +146,7 @@ pub type Search<Source: Key + Copy + Owned, Item: Key + Copy + Owned> {
 
 spec fn Effort.fits(self, tally: Tally) -> Bool {
   @window.recent_sightings <= tally.sightings
-    and if @window.recent().size == @draws {
+    and if @window.recent_history().size == @total_draws {
       @window.recent_sightings == tally.sightings and tally.recent_from == 0
     }
 }
@@ -154,7 +158,7 @@ spec fn is_in_step<Item: Key + Copy + Owned>(
 ) -> Bool {
   0 <= at < ledger.tallies.size
     and every draw in window.history { draw.found_until <= ledger.distinct_items() }
-    and every draw in window.recent() { draw.found_from >= ledger.tallies[at].recent_from }
+    and every draw in window.recent_history() { draw.found_from >= ledger.tallies[at].recent_from }
     and every position: Size {
       window.has_found(position) == ledger.is_recent_find(at, position)
     }
@@ -189,13 +193,13 @@ pub spec fn Search.is_paused(self, source: Source) -> Bool {
 
 // Returns the source's draws since its last fresh start. The claims of `add_source`, `fresh_start`
 // and `record` are what tie this to the calls.
-spec fn Search.history(self, source: Source) -> [Draw] {
+spec fn Search.history(self, source: Source) -> [DrawSummary] {
   effort = @efforts.get(source) else return []
   effort.window.history
 }
 
 // Returns the later half of those, rounded up, if the source is fading, and otherwise all of them.
-spec fn Search.recent_draws(self, source: Source) -> [Draw] {
+spec fn Search.recent_history(self, source: Source) -> [DrawSummary] {
   effort = @efforts.get(source) else return []
   draws = @history(source)
   if effort.window.is_fading { draws[draws.size - (draws.size + 1) / 2..] } else { draws }
@@ -242,8 +246,8 @@ pub fn Search.add_source(edit self, source: Source, min_draws: Size = 10, is_fad
       @efforts.get(source),
       some(Effort {
         min_draws,
-        draws: 0,
-        cost: 0.0,
+        total_draws: 0,
+        total_cost: 0.0,
         window: Window.new(is_fading),
         is_paused: false,
       }),
@@ -322,7 +326,7 @@ pub fn Search.fresh_start(edit self, source: Source) fails Problem {
 
   at = @position(source)
   edit effort = @efforts.value_at(at)
-  if effort.window.draws == 0 { return }
+  if effort.window.draws_since_fresh_start == 0 { return }
   effort.window = Window.new(effort.window.is_fading)
   @ledger.fresh_start(at)
 }
@@ -375,7 +379,7 @@ pub fn Search.record(
   claim succeeds
     == ((old @efforts).get(source) is some(effort)
       and cost >= 1e-30
-      and (effort.cost + cost).is_finite())
+      and (effort.total_cost + cost).is_finite())
 
   claim if fails {
     if (old @efforts).has(source) { fails :bad_cost } else { fails :unknown_source }
@@ -389,8 +393,8 @@ pub fn Search.record(
       and after.min_draws == before.min_draws
       and after.window.is_fading == before.window.is_fading
       and after.is_paused == before.is_paused
-      and after.draws == before.draws + 1
-      and after.cost == before.cost + cost
+      and after.total_draws == before.total_draws + 1
+      and after.total_cost == before.total_cost + cost
   }
 
   claim every other: Source {
@@ -457,12 +461,12 @@ pub fn Search.record(
 
   at = @position(source)
   edit effort = @efforts.value_at(at)
-  if not (cost >= min_cost and (effort.cost + cost).is_finite()) { fail :bad_cost }
+  if not (cost >= min_cost and (effort.total_cost + cost).is_finite()) { fail :bad_cost }
 
   sightings_before = @ledger.tallies[at].sightings
   found_from = @ledger.distinct_items()
   discoveries = @ledger.record(at, items)
-  draw = Draw {
+  draw = DrawSummary {
     cost,
     sightings: @ledger.tallies[at].sightings - sightings_before,
     found_from,
@@ -471,7 +475,7 @@ pub fn Search.record(
 
   // The ledger now takes this draw's finds as recent too, so the window has to catch up.
   prove is_in_step((old @efforts).value_at(at).window, old @ledger, at)
-  prove every earlier in effort.window.recent() {
+  prove every earlier in effort.window.recent_history() {
     earlier.found_from >= @ledger.tallies[at].recent_from
   }
 
@@ -482,7 +486,7 @@ pub fn Search.record(
   }
 
   if effort.add(draw) is some(faded) {
-    prove effort.window.recent().size < effort.draws
+    prove effort.window.recent_history().size < effort.total_draws
     @ledger.fade(at, faded.found_from, faded.found_until)
   }
 
@@ -518,8 +522,9 @@ pub fn Search.advice(self) -> Advice<Source> {
   // While an unpaused source is untried, no other is drawn from beyond its minimum.
   claim if result is :draw(source) and @efforts.get(source) is some(chosen) {
     every _, other in @efforts {
-      if other.window.draws == 0 and not other.is_paused {
-        chosen.window.draws == 0 or chosen.window.draws < chosen.min_draws
+      if other.window.draws_since_fresh_start == 0 and not other.is_paused {
+        chosen.window.draws_since_fresh_start == 0
+          or chosen.window.draws_since_fresh_start < chosen.min_draws
       }
     }
   }
@@ -592,7 +597,7 @@ pub fn Search.report(self, source: Source) -> Report fails Problem {
 
   // Its recent figures are a recount of its recent draws. An item that just one draw has had is one
   // of that draw's discoveries.
-  spec recent = @recent_draws(source)
+  spec recent = @recent_history(source)
 
   claim if succeeds {
     result.recent().draws_since_fresh_start == @history(source).size
@@ -680,17 +685,17 @@ fn Search.report_at(self, at: Size) -> Report {
 
   claim result.discoveries == @ledger.count_found(at)
   claim result.seen_once == @ledger.count_seen_once(at)
-  claim result.draws == @efforts.value_at(at).draws
+  claim result.draws == @efforts.value_at(at).total_draws
   claim result.min_draws == @efforts.value_at(at).min_draws
-  claim result.cost == @efforts.value_at(at).cost
+  claim result.cost == @efforts.value_at(at).total_cost
   claim result.is_paused == @efforts.value_at(at).is_paused
   claim result.sightings == @ledger.tallies[at].sightings
 
   spec window = @efforts.value_at(at).window
 
   claim result.is_fading == window.is_fading
-  claim result.recent().draws_since_fresh_start == window.draws
-  claim result.recent().draws == window.recent().size
+  claim result.recent().draws_since_fresh_start == window.draws_since_fresh_start
+  claim result.recent().draws == window.recent_history().size
   claim result.recent().cost == window.recent_cost
   claim result.recent().sightings == window.recent_sightings
   claim result.recent().seen_once == @ledger.tallies[at].recent_seen_once
@@ -725,13 +730,13 @@ fn Search.report_at(self, at: Size) -> Report {
 
   // While every draw is recent, the totals can stand in for the recent figures.
   prove if tally.recent_from == 0 { tally.recent_seen_once == tally.seen_once }
-  prove if effort.window.recent().size == effort.draws {
+  prove if effort.window.recent_history().size == effort.total_draws {
     effort.window.recent_sightings == tally.sightings and tally.recent_from == 0
   }
 
   recent = Recent {
-    draws_since_fresh_start: effort.window.draws,
-    draws: effort.window.recent_draws(),
+    draws_since_fresh_start: effort.window.draws_since_fresh_start,
+    draws: effort.window.recent_draw_count(),
     cost: effort.window.recent_cost,
     sightings: effort.window.recent_sightings,
     seen_once: tally.recent_seen_once,
@@ -742,8 +747,8 @@ fn Search.report_at(self, at: Size) -> Report {
 
   Report {
     min_draws: effort.min_draws,
-    draws: effort.draws,
-    cost: effort.cost,
+    draws: effort.total_draws,
+    cost: effort.total_cost,
     sightings: tally.sightings,
     distinct_items: @ledger.distinct_items_of(at),
     discoveries: tally.discoveries,
@@ -753,7 +758,7 @@ fn Search.report_at(self, at: Size) -> Report {
     optimistic_yield: estimate.optimistic_yield(recent.seen_once, recent.cost, @optimism),
     is_fading: effort.window.is_fading,
     is_paused: effort.is_paused,
-    recent_unless_all: if recent.draws == effort.draws { none } else { recent },
+    recent_unless_all: if recent.draws == effort.total_draws { none } else { recent },
   }
 }
 
@@ -764,36 +769,36 @@ fn Search.least_drawn_below_minimum(self) -> Size? {
       best < at
         and @efforts.value_at(best).is_short()
         and not @efforts.value_at(best).is_paused
-        and fewest == @efforts.value_at(best).window.draws
+        and fewest == @efforts.value_at(best).window.draws_since_fresh_start
     }
 
     invariant every earlier in 0..at {
       if @efforts.value_at(earlier).is_short() and not @efforts.value_at(earlier).is_paused {
-        chosen is not none and fewest <= @efforts.value_at(earlier).window.draws
+        chosen is not none and fewest <= @efforts.value_at(earlier).window.draws_since_fresh_start
       }
     }
 
     invariant if chosen is some(best) {
       every earlier in 0..best {
         if @efforts.value_at(earlier).is_short() and not @efforts.value_at(earlier).is_paused {
-          fewest < @efforts.value_at(earlier).window.draws
+          fewest < @efforts.value_at(earlier).window.draws_since_fresh_start
         }
       }
     }
 
     effort = @efforts.value_at(at)
     if effort.is_short()
-        and (chosen is none or effort.window.draws < fewest)
+        and (chosen is none or effort.window.draws_since_fresh_start < fewest)
         and not effort.is_paused {
       chosen = at
-      fewest = effort.window.draws
+      fewest = effort.window.draws_since_fresh_start
     }
   }
 
   chosen
 }
 
-fn Effort.is_short(self) -> Bool { @window.draws < @min_draws }
+fn Effort.is_short(self) -> Bool { @window.draws_since_fresh_start < @min_draws }
 
 // Returns the unpaused source with the highest optimistic yield, unless that's below the cutoff.
 fn Search.most_promising(self) -> Size? {

@@ -6,11 +6,12 @@ must only panic explicitly
 
 import ./novelty { Advice, Problem, Search }
 
-pub data Draw { source: Text, items: List<Text>, cost: F64 }
+// A draw as a caller gives it to `record`.
+pub data GivenDraw { source: Text, items: List<Text>, cost: F64 }
 pub data Outcome { search: Search<Text, Text>, discoveries: List<Text> }
 
 // Records some draws in a new search, adding each source just before its first draw.
-pub fn replay(cutoff: F64, draws: [Draw]) -> Outcome fails Problem {
+pub fn replay(cutoff: F64, draws: [GivenDraw]) -> Outcome fails Problem {
   // Ordinary draws are accepted, so the claims below aren't met by refusing them all. The prover
   // can't show that a total of any size stays finite.
   tested claim if cutoff >= 0.0
@@ -42,7 +43,7 @@ pub fn replay(cutoff: F64, draws: [Draw]) -> Outcome fails Problem {
   Outcome { search, discoveries }
 }
 
-spec fn agrees_with(search: Search<Text, Text>, draws: [Draw]) -> Bool {
+spec fn agrees_with(search: Search<Text, Text>, draws: [GivenDraw]) -> Bool {
   every item: Text {
     search.times_seen(item) == draws.count(draw => draw.items.has(item))
       and search.discoverer(item) == draws.first_where(draw => draw.items.has(item))?.source
@@ -76,7 +77,7 @@ pub fn advice_after_fresh_start(take search: Search<Text, Text>, source: Text) -
 // Every call that can change a search.
 pub type Call =
   | add_source(Text, Size, Bool)
-  | record(Draw)
+  | record(GivenDraw)
   | fresh_start(Text)
   | pause(Text)
   | resume(Text)

@@ -7,20 +7,23 @@
 
 import ./estimate { min_cost }
 
-// A draw's discoveries are the ledger's items from position `found_from` up to `found_until`.
-pub data Draw { cost: F64, sightings: Int, found_from: Size, found_until: Size }
+// What's kept of a draw once the ledger has its items. Its discoveries are the ledger's items from
+// position `found_from` up to `found_until`.
+pub data DrawSummary { cost: F64, sightings: Int, found_from: Size, found_until: Size }
 
-pub spec fn Draw.has_found(self, position: Int) -> Bool { @found_from <= position < @found_until }
+pub spec fn DrawSummary.has_found(self, position: Int) -> Bool {
+  @found_from <= position < @found_until
+}
 
 // These two add up the costs of some draws, in opposite orders.
-pub spec fn cost_forward(draws: [Draw]) -> F64 {
+pub spec fn cost_forward(draws: [DrawSummary]) -> F64 {
   claim if draws.all(draw => draw.cost >= min_cost) { draws.is_empty() or result >= min_cost }
 
   last = draws.last() else return 0.0
   cost_forward(draws[..draws.size - 1]) + last.cost
 }
 
-pub spec fn cost_backward(draws: [Draw]) -> F64 {
+pub spec fn cost_backward(draws: [DrawSummary]) -> F64 {
   claim if draws.all(draw => draw.cost >= min_cost) { draws.is_empty() or result >= min_cost }
 
   first = draws.first() else return 0.0
@@ -28,31 +31,33 @@ pub spec fn cost_backward(draws: [Draw]) -> F64 {
 }
 
 // Says whether a cost comes from adding up just these draws, each of them once.
-pub spec fn is_cost_of(cost: F64, draws: [Draw]) -> Bool {
+pub spec fn is_cost_of(cost: F64, draws: [DrawSummary]) -> Bool {
   any split in 0..=draws.size {
     cost == min(cost_backward(draws[..split]) + cost_forward(draws[split..]), F64.max_value())
   }
 }
 
 pub type Queue {
-  draws: Deque<Draw>,
+  summaries: Deque<DrawSummary>,
   older_costs: List<F64>,  // The last of these starts at the oldest draw.
   newer_cost: F64,
 }
-  claim every draw in @draws.items() { draw.cost >= min_cost }
-  claim @older_costs.size <= @draws.items().size
+  claim every draw in @summaries.items() { draw.cost >= min_cost }
+  claim @older_costs.size <= @summaries.items().size
   claim every at, cost in @older_costs {
-    cost == cost_backward(@draws.items()[@older_costs.size - 1 - at..@older_costs.size])
+    cost == cost_backward(@summaries.items()[@older_costs.size - 1 - at..@older_costs.size])
   }
 
-  claim @newer_cost == cost_forward(@draws.items()[@older_costs.size..])
+  claim @newer_cost == cost_forward(@summaries.items()[@older_costs.size..])
 
 // Returns the draws, oldest first.
-pub spec fn Queue.items(self) -> [Draw] { @draws.items() }
+pub spec fn Queue.items(self) -> [DrawSummary] { @summaries.items() }
 
-pub fn Queue.new() -> Queue { Queue { draws: Deque(), older_costs: [], newer_cost: 0.0 } }
+pub fn Queue.new() -> Queue {
+  Queue { summaries: Deque(), older_costs: [], newer_cost: 0.0 }
+}
 
-pub fn Queue.size(self) -> Size { @draws.size }
+pub fn Queue.size(self) -> Size { @summaries.size }
 
 pub fn Queue.cost(self) -> F64 {
   claim is_cost_of(result, @items())
@@ -63,31 +68,31 @@ pub fn Queue.cost(self) -> F64 {
   min((@older_costs.last() else 0.0) + @newer_cost, F64.max_value())
 }
 
-pub fn Queue.push(edit self, draw: Draw) {
+pub fn Queue.push(edit self, draw: DrawSummary) {
   require draw.cost >= min_cost
 
   claim identical(@items(), (old self).items() + [draw])
 
-  @draws.push_back(draw)
+  @summaries.push_back(draw)
   @newer_cost += draw.cost
 }
 
 // Removes the oldest draw, and returns it.
-pub fn Queue.pop(edit self) -> Draw {
+pub fn Queue.pop(edit self) -> DrawSummary {
   require @size() > 0
 
   claim identical([result] + @items(), (old self).items())
 
   if @older_costs.is_empty() {
     var cost = 0.0
-    for at in reverse 0..@draws.size {
-      invariant @older_costs.size == @draws.size - at
-        and cost == cost_backward(@draws.items()[at..])
+    for at in reverse 0..@summaries.size {
+      invariant @older_costs.size == @summaries.size - at
+        and cost == cost_backward(@summaries.items()[at..])
       invariant every earlier, sum in @older_costs {
-        sum == cost_backward(@draws.items()[@draws.size - 1 - earlier..])
+        sum == cost_backward(@summaries.items()[@summaries.size - 1 - earlier..])
       }
 
-      cost += @draws[at].cost
+      cost += @summaries[at].cost
       @older_costs.push(cost)
     }
 
@@ -95,5 +100,5 @@ pub fn Queue.pop(edit self) -> Draw {
   }
 
   _ = @older_costs.pop()
-  @draws.pop_front() else panic("the queue isn't empty")
+  @summaries.pop_front() else panic("the queue isn't empty")
 }

@@ -1,4 +1,6 @@
-fn blank(cost: F64) -> Draw { Draw { cost, sightings: 0, found_from: 0, found_until: 0 } }
+fn blank(cost: F64) -> DrawSummary {
+  DrawSummary { cost, sightings: 0, found_from: 0, found_until: 0 }
+}
 
 fn queue_of(costs: [F64]) -> Queue {
   var queue = Queue.new()

@@ -1,18 +1,19 @@
 // Keeps track of which of one source's draws are recent, and adds up their costs and sightings.
 
 import ./estimate { min_cost }
-import ./queue { Draw, Queue, cost_forward, is_cost_of }
+import ./queue { DrawSummary, Queue, cost_forward, is_cost_of }
 
 // A window covers the draws since a fresh start, which replaces it with a new one.
 pub type Window {
   pub readonly is_fading: Bool,
-  pub readonly draws: Int,
+  pub readonly draws_since_fresh_start: Int,
   pub readonly recent_sightings: Int,
   pub readonly recent_cost: F64,
   queue: Queue,  // These are the recent draws if it's fading, and otherwise it stays empty.
-  pub readonly history: ProofOnly<List<Draw>>,  // These are all its draws, and take no memory.
+  // These are all its draws, and take no memory.
+  pub readonly history: ProofOnly<List<DrawSummary>>,
 }
-  claim @draws == @history.size
+  claim @draws_since_fresh_start == @history.size
   claim if @is_fading {
     identical(@queue.items(), @history[@history.size / 2..])
   } else {
@@ -28,29 +29,29 @@ pub type Window {
   }
 
   // The running figures are always what a recount would give.
-  claim @recent_sightings == @recent().sum(draw => draw.sightings)
+  claim @recent_sightings == @recent_history().sum(draw => draw.sightings)
   claim if @is_fading {
-    is_cost_of(@recent_cost, @recent())
+    is_cost_of(@recent_cost, @recent_history())
   } else {
     @recent_cost == cost_forward(@history)
   }
-  claim if @draws == 0 { @recent_cost == 0.0 } else { @recent_cost >= min_cost }
+  claim if @draws_since_fresh_start == 0 { @recent_cost == 0.0 } else { @recent_cost >= min_cost }
   claim if @is_fading { @recent_cost.is_finite() }
 
 // Returns the recent draws. Leaving out half, rounded down, keeps the later half, rounded up.
-pub spec fn Window.recent(self) -> [Draw] {
+pub spec fn Window.recent_history(self) -> [DrawSummary] {
   if @is_fading { @history[@history.size / 2..] } else { @history }
 }
 
 // Says whether a recent draw discovered the item at this position in the ledger.
 pub spec fn Window.has_found(self, position: Int) -> Bool {
-  any draw in @recent() { draw.has_found(position) }
+  any draw in @recent_history() { draw.has_found(position) }
 }
 
 pub fn Window.new(is_fading: Bool) -> Window {
   Window {
     is_fading,
-    draws: 0,
+    draws_since_fresh_start: 0,
     recent_sightings: 0,
     recent_cost: 0.0,
     queue: Queue.new(),
@@ -58,13 +59,13 @@ pub fn Window.new(is_fading: Bool) -> Window {
   }
 }
 
-pub fn Window.recent_draws(self) -> Int {
-  claim result == @recent().size
+pub fn Window.recent_draw_count(self) -> Int {
+  claim result == @recent_history().size
 
-  if @is_fading { @queue.size() } else { @draws }
+  if @is_fading { @queue.size() } else { @draws_since_fresh_start }
 }
 
-pub spec fn Window.can_add(self, draw: Draw) -> Bool {
+pub spec fn Window.can_add(self, draw: DrawSummary) -> Bool {
   draw.cost >= min_cost
     and 0 <= draw.sightings <= Int.max_value() - @recent_sightings
     and draw.found_from <= draw.found_until
@@ -73,19 +74,19 @@ pub spec fn Window.can_add(self, draw: Draw) -> Bool {
 
 // Adds a draw, and returns the one that has stopped being recent, if any has.
 // If this were `pub`, each user's release would have to prove its `proved require` again.
-internal fn Window.add(edit self, draw: Draw) -> Draw? {
+internal fn Window.add(edit self, draw: DrawSummary) -> DrawSummary? {
   proved require @can_add(draw)
 
   claim @is_fading == old @is_fading and identical(@history, old @history + [draw])
   claim if result is some(faded) {
-    identical([faded] + @recent(), (old self).recent() + [draw])
+    identical([faded] + @recent_history(), (old self).recent_history() + [draw])
   } else {
-    identical(@recent(), (old self).recent() + [draw])
+    identical(@recent_history(), (old self).recent_history() + [draw])
   }
 
   claim if result is some(faded) {
     faded.found_from <= faded.found_until <= draw.found_from
-      and every later in @recent() { faded.found_until <= later.found_from }
+      and every later in @recent_history() { faded.found_until <= later.found_from }
   }
 
   claim if result is some(faded) {
@@ -97,14 +98,14 @@ internal fn Window.add(edit self, draw: Draw) -> Draw? {
       == (@has_found(position) or (result is some(faded) and faded.has_found(position)))
   }
 
-  claim @recent().size == (old self).recent().size + Int(result is none)
+  claim @recent_history().size == (old self).recent_history().size + Int(result is none)
   claim @recent_sightings <= old @recent_sightings + draw.sightings
-  claim if not @is_fading or (@draws == 1 and draw.cost.is_finite()) {
+  claim if not @is_fading or (@draws_since_fresh_start == 1 and draw.cost.is_finite()) {
     @recent_cost == old @recent_cost + draw.cost
   }
 
   @history = proof_only(@history + [draw])
-  @draws += 1
+  @draws_since_fresh_start += 1
   @recent_sightings += draw.sightings
   if not @is_fading {
     @recent_cost += draw.cost
@@ -113,10 +114,10 @@ internal fn Window.add(edit self, draw: Draw) -> Draw? {
 
   // The later half is rounded up, so it loses a draw whenever the count becomes even.
   @queue.push(draw)
-  prove identical(@queue.items(), (old self).recent() + [draw])
+  prove identical(@queue.items(), (old self).recent_history() + [draw])
   prove @recent_sightings == @queue.items().sum(kept => kept.sightings)
   spec before = @queue.items()
-  faded = if @draws % 2 == 0 { some(@queue.pop()) } else { none }
+  faded = if @draws_since_fresh_start % 2 == 0 { some(@queue.pop()) } else { none }
   @recent_sightings -= faded?.sightings else 0
   prove if faded is some(oldest) {
     before.sum(kept => kept.sightings)

@@ -16,7 +16,7 @@ proof fn recount_recent_cost<Source: Key + Copy + Owned, Item: Key + Copy + Owne
   search: Search<Source, Item>,
   source: Source,
 ) {
-  spec recent = search.recent_draws(source)
+  spec recent = search.recent_history(source)
 
   claim if search.efforts.get(source) is some(effort) {
     is_cost_of(effort.window.recent_cost, recent)
@@ -35,7 +35,7 @@ proof fn recount_recent_seen_once<Source: Key + Copy + Owned, Item: Key + Copy +
   search: Search<Source, Item>,
   source: Source,
 ) {
-  spec recent = search.recent_draws(source)
+  spec recent = search.recent_history(source)
 
   claim if search.efforts.position(source) is some(at) {
     search.ledger.tallies[at].recent_seen_once == range_list(0, search.items().size).count(

@@ -4,7 +4,7 @@ import random
 
 type Site = Int
 type Bird = Int
-data Draw { site: Site, birds: List<Bird>, half_costs: Int }
+data ModelDraw { site: Site, birds: List<Bird>, half_costs: Int }
 
 type Model {
   cutoff: F64,
@@ -13,24 +13,24 @@ type Model {
   minimums: Map<Site, Size> = Map(),
   fading: Set<Site> = Set(),
   paused: Set<Site> = Set(),
-  draws: List<Draw> = [],
+  log: List<ModelDraw> = [],
   started_at: Map<Site, Size> = Map(),  // How many draws came before its last fresh start.
 }
 
-fn Draw.cost(self) -> F64 { F64(@half_costs) / 2.0 }
+fn ModelDraw.cost(self) -> F64 { F64(@half_costs) / 2.0 }
 
-fn Model.times_seen(self, bird: Bird) -> Int { @draws.count(draw => draw.birds.has(bird)) }
+fn Model.times_seen(self, bird: Bird) -> Int { @log.count(draw => draw.birds.has(bird)) }
 
 fn Model.discoverer(self, bird: Bird) -> Site? {
-  @draws.first_where(draw => draw.birds.has(bird))?.site
+  @log.first_where(draw => draw.birds.has(bird))?.site
 }
 
 fn Model.birds_at(self, site: Site) -> Set<Bird> {
-  Set.of(@draws.filter(draw => draw.site == site).flat_map(draw => draw.birds))
+  Set.of(@log.filter(draw => draw.site == site).flat_map(draw => draw.birds))
 }
 
 fn Model.recent(self, site: Site) -> Recent {
-  since_start = @draws[@started_at[site]..].filter(draw => draw.site == site)
+  since_start = @log[@started_at[site]..].filter(draw => draw.site == site)
   draws = since_start.last_items(since_start.size.ceil_div(if @fading.has(site) { 2 } else { 1 }))
   var cost = 0.0
   for draw in draws { cost += draw.cost() }
@@ -45,7 +45,7 @@ fn Model.recent(self, site: Site) -> Recent {
 }
 
 fn Model.report(self, site: Site) -> Report {
-  draws = @draws.filter(draw => draw.site == site)
+  draws = @log.filter(draw => draw.site == site)
   birds = @birds_at(site)
   sightings = draws.sum(draw => Set.of(draw.birds).size)
   seen_once = birds.count(bird => @times_seen(bird) == 1)
@@ -114,7 +114,7 @@ fn add_to_both(
     search.add_source(site, minimum, is_fading)
     if is_fading { model.fading.add(site) }
     model.minimums[site] = minimum
-    model.started_at[site] = model.draws.size
+    model.started_at[site] = model.log.size
   }
 }
 
@@ -137,13 +137,13 @@ fn change_both(edit search: Search<Site, Bird>, edit model: Model, site: Site, c
 
   change_search(edit search, site, change)
   match change {
-    :fresh_start => model.started_at[site] = model.draws.size
+    :fresh_start => model.started_at[site] = model.log.size
     :pause => model.paused.add(site)
     :resume => model.paused.retain(other => other != site)
   }
 }
 
-fn record_in_both(edit search: Search<Site, Bird>, edit model: Model, draw: Draw) {
+fn record_in_both(edit search: Search<Site, Bird>, edit model: Model, draw: ModelDraw) {
   if not model.minimums.has(draw.site) {
     expect search.record(draw.site, draw.birds, draw.cost()) fails :unknown_source
   } else if draw.half_costs == 0 {
@@ -151,14 +151,14 @@ fn record_in_both(edit search: Search<Site, Bird>, edit model: Model, draw: Draw
   } else {
     unseen = Set.of(draw.birds).keys().filter(bird => model.times_seen(bird) == 0)
     expect search.record(draw.site, draw.birds, draw.cost()) == unseen
-    model.draws.push(draw)
+    model.log.push(draw)
   }
 }
 
 fn expect_same(search: Search<Site, Bird>, model: Model) {
   expect search.sources() == model.minimums.keys()
   expect search.advice() == model.advice()
-  expect search.distinct_items() == Set.of(model.draws.flat_map(draw => draw.birds)).size
+  expect search.distinct_items() == Set.of(model.log.flat_map(draw => draw.birds)).size
   for bird in 0..model.species {
     expect search.times_seen(bird) == model.times_seen(bird)
     expect search.discoverer(bird) == model.discoverer(bird)
@@ -200,7 +200,7 @@ test "a search agrees with the model after every step" (
       :pause(site) => change_both(edit search, edit model, site, :pause)
       :resume(site) => change_both(edit search, edit model, site, :resume)
       :draw(site, birds, half_costs) => {
-        record_in_both(edit search, edit model, Draw {
+        record_in_both(edit search, edit model, ModelDraw {
           site,
           birds: birds.map(bird => Int(bird)),
           half_costs,
@@ -282,7 +282,7 @@ fn take_likely_step(
   }
 
   birds = List.filled_by(rng.below(4), _ => rng.below(model.species))
-  record_in_both(edit search, edit model, Draw { site, birds, half_costs: rng.between(1, 2) })
+  record_in_both(edit search, edit model, ModelDraw { site, birds, half_costs: rng.between(1, 2) })
 }
 
 fn random_model(edit rng: random.Rng) -> Model {
