@@ -10,6 +10,8 @@ import ./ledger { Ledger, Tally, without_repeats }
 import ./queue { DrawSummary, cost_backward, cost_forward, is_cost_of }
 import ./window { Window }
 
+part search/effort
+part search/terms
 part proofs/recounting
 
 // Advice is asked for after every draw, so a source has many chances to look spent by bad luck. In
@@ -96,28 +98,6 @@ pub fn Overlap.similarity(self) -> F64? {
   F64(@both) / either
 }
 
-type Effort {
-  min_draws: Size,
-  total_draws: Int = 0,
-  total_cost: F64 = 0.0,
-  window: Window,
-  is_paused: Bool = false,
-} where total_cost >= 0.0 and total_cost.is_finite()
-  claim @window.draws_since_fresh_start <= @total_draws
-  claim @window.is_fading or @window.recent_cost <= @total_cost
-  claim if @window.recent_history().size == @total_draws { @window.recent_cost == @total_cost }
-
-// Charges a draw to the source, and returns the one that has stopped being recent, if any has.
-fn Effort.add(edit self, draw: DrawSummary) -> DrawSummary? {
-  proved require @window.can_add(draw), (@total_cost + draw.cost).is_finite()
-
-  claim @total_cost == old @total_cost + draw.cost
-
-  @total_draws += 1
-  @total_cost += draw.cost
-  @window.add(draw)
-}
-
 // A source's position in `efforts` is its number in the ledger.
 pub type Search<Source: Key + Copy + Owned, Item: Key + Copy + Owned> {
   pub readonly cutoff: F64,
@@ -143,67 +123,6 @@ pub type Search<Source: Key + Copy + Owned, Item: Key + Copy + Owned> {
 
   claim @cutoff >= 0.0 and @cutoff.is_finite()
   claim every method { @cutoff == old @cutoff and @optimism == old @optimism }
-
-spec fn Effort.fits(self, tally: Tally) -> Bool {
-  @window.recent_sightings <= tally.sightings
-    and if @window.recent_history().size == @total_draws {
-      @window.recent_sightings == tally.sightings and tally.recent_from == 0
-    }
-}
-
-spec fn is_in_step<Item: Key + Copy + Owned>(
-  window: Window,
-  ledger: Ledger<Item>,
-  at: Int,
-) -> Bool {
-  0 <= at < ledger.tallies.size
-    and every draw in window.history { draw.found_until <= ledger.distinct_items() }
-    and every draw in window.recent_history() { draw.found_from >= ledger.tallies[at].recent_from }
-    and every position: Size {
-      window.has_found(position) == ledger.is_recent_find(at, position)
-    }
-}
-
-// Returns every item that has been seen, once each, in the order of discovery. A count of these is
-// a count from scratch.
-pub spec fn Search.items(self) -> List<Item> {
-  claim result.all_distinct(item => item)
-  claim every item: Item { result.has(item) == (@times_seen(item) > 0) }
-
-  // So a count of these can't miss an item that a source has produced.
-  claim every source: Source {
-    every item: Item {
-      if @has_produced(source, item) { result.has(item) }
-    }
-  }
-
-  @ledger.items()
-}
-
-// Says whether any of the source's draws has had the item. The claims of `new`, `add_source` and
-// `record` are what tie this to the draws.
-pub spec fn Search.has_produced(self, source: Source, item: Item) -> Bool {
-  @efforts.position(source) is some(at) and @ledger.has_produced(at, item)
-}
-
-// Says whether the source is paused, as its report does. One that hasn't been added isn't.
-pub spec fn Search.is_paused(self, source: Source) -> Bool {
-  @efforts.get(source) is some(effort) and effort.is_paused
-}
-
-// Returns the source's draws since its last fresh start. The claims of `add_source`, `fresh_start`
-// and `record` are what tie this to the calls.
-spec fn Search.history(self, source: Source) -> [DrawSummary] {
-  effort = @efforts.get(source) else return []
-  effort.window.history
-}
-
-// Returns the later half of those, rounded up, if the source is fading, and otherwise all of them.
-spec fn Search.recent_history(self, source: Source) -> [DrawSummary] {
-  effort = @efforts.get(source) else return []
-  draws = @history(source)
-  if effort.window.is_fading { draws[draws.size - (draws.size + 1) / 2..] } else { draws }
-}
 
 // Starts a search that has no sources yet. `cutoff` is the lowest yield that's worth having, in new
 // items per unit of cost. `optimism` is the size of the bonus, in standard errors.
@@ -797,8 +716,6 @@ fn Search.least_drawn_below_minimum(self) -> Size? {
 
   chosen
 }
-
-fn Effort.is_short(self) -> Bool { @window.draws_since_fresh_start < @min_draws }
 
 // Returns the unpaused source with the highest optimistic yield, unless that's below the cutoff.
 fn Search.most_promising(self) -> Size? {
