@@ -104,7 +104,7 @@ draw B'
 
 # A call that's added to the package has to be added to that program too, and to proved.stet,
 # where its guards are proved.
-calls=$(sed -nE 's/^(pub|export) fn ([A-Za-z]+\.)?([a-z0-9_]+).*/\3/p' novelty.stet)
+calls=$(stet doc novelty.stet --quiet | sed -nE 's/^(pub|export) fn ([A-Za-z]+\.)?([a-z0-9_]+).*/\3/p')
 [ -n "$calls" ] || fail "no call was found in novelty.stet"
 for call in $calls; do
   every_call | grep -qF ".$call(" || fail "every_call never calls $call"
