@@ -14,11 +14,9 @@ part search/effort
 part search/terms
 part search/advice
 part search/choosing
+part search/setup
+part search/changes
 part proofs/recounting
-
-// Advice is asked for after every draw, so a source has many chances to look spent by bad luck. In
-// simulations, 2 left about one source in 14 while it was still above the cutoff, and 3 one in 90.
-const default_optimism = 3.0
 
 pub type Problem = duplicate_source | unknown_source | bad_cost | bad_cutoff | bad_optimism
 
@@ -125,168 +123,6 @@ pub type Search<Source: Key + Copy + Owned, Item: Key + Copy + Owned> {
 
   claim @cutoff >= 0.0 and @cutoff.is_finite()
   claim every method { @cutoff == old @cutoff and @optimism == old @optimism }
-
-// Starts a search that has no sources yet. `cutoff` is the lowest yield that's worth having, in new
-// items per unit of cost. `optimism` is the size of the bonus, in standard errors.
-pub fn Search.new(cutoff: F64, optimism: F64 = default_optimism) -> Search<Source, Item>
-    fails Problem {
-  claim succeeds == (cutoff >= 0.0 and cutoff.is_finite() and 0.0 <= optimism <= 1e12)
-  claim if fails {
-    if cutoff >= 0.0 and cutoff.is_finite() { fails :bad_optimism } else { fails :bad_cutoff }
-  }
-
-  claim if succeeds { result.cutoff == cutoff and result.optimism == optimism }
-  claim if succeeds { result.sources().is_empty() and result.distinct_items() == 0 }
-  claim if succeeds {
-    every item: Item { result.times_seen(item) == 0 }
-  }
-
-  claim if succeeds {
-    every source: Source {
-      every item: Item { not result.has_produced(source, item) }
-    }
-  }
-
-  if not (cutoff >= 0.0 and cutoff.is_finite()) { fail :bad_cutoff }
-  Search {
-    cutoff,
-    optimism: Optimism.of(optimism) else fail :bad_optimism,
-    efforts: Map(),
-    ledger: Ledger.new(),
-  }
-}
-
-// Adds a source, which may be done at any point in the search. Stopping won't be advised until it
-// has had `min_draws` draws. A fading source is judged by just the later half of its draws.
-pub fn Search.add_source(edit self, source: Source, min_draws: Size = 10, is_fading: Bool = false)
-    fails Problem {
-  claim if (old @efforts).has(source) { fails :duplicate_source } else { succeeds }
-  claim if fails { identical(self, old self) }
-  claim if succeeds {
-    identical(
-      @efforts.get(source),
-      some(Effort {
-        min_draws,
-        total_draws: 0,
-        total_cost: 0.0,
-        window: Window.new(is_fading),
-        is_paused: false,
-      }),
-    )
-  }
-
-  // It goes last, so it loses every tie, and the others keep their order and their reports.
-  claim if succeeds { @sources() == (old self).sources() + [source] }
-  claim every at in 0..(old @efforts).size { identical(@report_at(at), (old self).report_at(at)) }
-  claim if succeeds { @report_at(old @efforts.size).sightings == 0 }
-
-  claim every other: Source {
-    other == source or identical(@efforts.get(other), (old @efforts).get(other))
-  }
-
-  claim every item: Item {
-    @times_seen(item) == (old self).times_seen(item)
-      and @discoverer(item) == (old self).discoverer(item)
-  }
-
-  claim @items() == (old self).items()
-
-  // The new source has produced nothing, and the others keep their items.
-  claim every producer: Source {
-    every item: Item {
-      @has_produced(producer, item) == (old self).has_produced(producer, item)
-    }
-  }
-
-  if @efforts.has(source) { fail :duplicate_source }
-  @efforts[source] = Effort { min_draws, window: Window.new(is_fading) }
-  @ledger.add_source()
-}
-
-// Says that a source has changed, so its draws so far stop being recent. It's untried until its
-// next draw, and owes its minimum draws again. Nothing that it has found is forgotten.
-pub fn Search.fresh_start(edit self, source: Source) fails Problem {
-  claim if (old @efforts).has(source) { succeeds } else { fails :unknown_source }
-  claim if fails or (old self).history(source).is_empty() { identical(self, old self) }
-  claim @history(source).is_empty()
-
-  // It keeps its place, its settings and its totals, and no other source's report changes.
-  claim @sources() == (old self).sources()
-  claim every at, other in @sources() {
-    after = @report_at(at)
-    before = (old self).report_at(at)
-    if other == source {
-      after.min_draws == before.min_draws
-        and after.is_fading == before.is_fading
-        and after.is_paused == before.is_paused
-        and after.draws == before.draws
-        and after.cost == before.cost
-        and after.sightings == before.sightings
-        and after.seen_once == before.seen_once
-    } else {
-      identical(after, before)
-    }
-  }
-
-  claim every other: Source {
-    other == source or identical(@efforts.get(other), (old @efforts).get(other))
-  }
-
-  // No item becomes new again or seen once again, and no credit moves.
-  claim @items() == (old self).items()
-  claim every item: Item {
-    @times_seen(item) == (old self).times_seen(item)
-      and @discoverer(item) == (old self).discoverer(item)
-  }
-
-  claim every producer: Source {
-    every item: Item {
-      @has_produced(producer, item) == (old self).has_produced(producer, item)
-    }
-  }
-
-  at = @position(source)
-  edit effort = @efforts.value_at(at)
-  if effort.window.draws_since_fresh_start == 0 { return }
-  effort.window = Window.new(effort.window.is_fading)
-  @ledger.fresh_start(at)
-}
-
-// Says that a source is out of reach, so that it isn't advised until it's resumed. Its draws and
-// fresh starts are still accepted.
-pub fn Search.pause(edit self, source: Source) fails Problem {
-  claim if (old @efforts).has(source) { succeeds } else { fails :unknown_source }
-  claim if fails or (old self).is_paused(source) { identical(self, old self) }
-  claim if succeeds { @is_paused(source) }
-  claim @differs_only_in_pause(old self, source)
-
-  at = @position(source)
-  @efforts.value_at(at).is_paused = true
-}
-
-// Lets a paused source be advised again, on its figures as they stand. This isn't a fresh start.
-pub fn Search.resume(edit self, source: Source) fails Problem {
-  claim if (old @efforts).has(source) { succeeds } else { fails :unknown_source }
-  claim if fails or not (old self).is_paused(source) { identical(self, old self) }
-  claim if succeeds { not @is_paused(source) }
-  claim @differs_only_in_pause(old self, source)
-
-  at = @position(source)
-  @efforts.value_at(at).is_paused = false
-}
-
-// Says that the order, every count, cost, estimate and credit, and the other sources' pauses are
-// all as they were before.
-spec fn Search.differs_only_in_pause(self, before: Search<Source, Item>, source: Source) -> Bool {
-  @sources() == before.sources()
-    and identical(@ledger, before.ledger)
-    and every at, other in @sources() {
-      is_paused = if other == source { @is_paused(source) } else { before.is_paused(other) }
-      identical(@efforts.value_at(at), Effort { ..before.efforts.value_at(at), is_paused })
-        and identical(@report_at(at), Report { ..before.report_at(at), is_paused })
-    }
-    and every item: Item { @discoverer(item) == before.discoverer(item) }
-}
 
 // Records the items that one draw produced and what it cost. Returns those that had never been seen
 // before, each once, in the order given. A draw that worked and found nothing should be recorded
@@ -414,9 +250,6 @@ pub fn Search.record(
   discoveries
 }
 
-// Returns the sources in the order that they were added.
-pub fn Search.sources(self) -> List<Source> { @efforts.keys() }
-
 pub fn Search.report(self, source: Source) -> Report fails Problem {
   claim if @efforts.has(source) { succeeds } else { fails :unknown_source }
   claim if succeeds and @efforts.position(source) is some(at) { identical(result, @report_at(at)) }
@@ -509,18 +342,6 @@ pub fn Search.times_seen(self, item: Item) -> Int { @ledger.times_seen(item) }
 
 // Returns the source that's credited with the item, or none if it has never been seen.
 pub fn Search.discoverer(self, item: Item) -> Source? { @efforts.key_at(try @ledger.finder(item)) }
-
-fn Search.position(self, source: Source) -> Size fails Problem {
-  claim if @efforts.position(source) is some(at) {
-    succeeds and result == at
-  } else {
-    fails :unknown_source
-  }
-
-  claim if succeeds { result < @efforts.size }  // This spares each caller a guard.
-
-  @efforts.position(source) else fail :unknown_source
-}
 
 fn Search.report_at(self, at: Size) -> Report {
   require at < @efforts.size
