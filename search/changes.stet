@@ -27,22 +27,8 @@ pub fn Search.fresh_start(edit self, source: Source) fails Problem {
     }
   }
 
-  claim every other: Source {
-    other == source or identical(@efforts.get(other), (old @efforts).get(other))
-  }
-
-  // No item becomes new again or seen once again, and no credit moves.
-  claim @items() == (old self).items()
-  claim every item: Item {
-    @times_seen(item) == (old self).times_seen(item)
-      and @discoverer(item) == (old self).discoverer(item)
-  }
-
-  claim every producer: Source {
-    every item: Item {
-      @has_produced(producer, item) == (old self).has_produced(producer, item)
-    }
-  }
+  claim @has_same_other_efforts(old self, source)
+  claim @has_same_finds(old self)
 
   at = @position(source)
   edit effort = @efforts.value_at(at)

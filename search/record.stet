@@ -32,10 +32,7 @@ pub fn Search.record(
       and after.total_cost == before.total_cost + cost
   }
 
-  claim every other: Source {
-    other == source or identical(@efforts.get(other), (old @efforts).get(other))
-  }
-
+  claim @has_same_other_efforts(old self, source)
   claim @sources() == (old self).sources()
 
   // It joins the source's history, with just its own cost, sightings and discoveries.

@@ -60,23 +60,8 @@ pub fn Search.add_source(edit self, source: Source, min_draws: Size = 10, is_fad
   claim every at in 0..(old @efforts).size { identical(@report_at(at), (old self).report_at(at)) }
   claim if succeeds { @report_at(old @efforts.size).sightings == 0 }
 
-  claim every other: Source {
-    other == source or identical(@efforts.get(other), (old @efforts).get(other))
-  }
-
-  claim every item: Item {
-    @times_seen(item) == (old self).times_seen(item)
-      and @discoverer(item) == (old self).discoverer(item)
-  }
-
-  claim @items() == (old self).items()
-
-  // The new source has produced nothing, and the others keep their items.
-  claim every producer: Source {
-    every item: Item {
-      @has_produced(producer, item) == (old self).has_produced(producer, item)
-    }
-  }
+  claim @has_same_other_efforts(old self, source)
+  claim @has_same_finds(old self)  // So the new source has produced nothing.
 
   if @efforts.has(source) { fail :duplicate_source }
   @efforts[source] = Effort { min_draws, window: Window.new(is_fading) }

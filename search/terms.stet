@@ -44,6 +44,28 @@ spec fn Search.recent_history(self, source: Source) -> [DrawSummary] {
   if effort.window.is_fading { draws[draws.size - (draws.size + 1) / 2..] } else { draws }
 }
 
+// Says that nothing has been found or forgotten. No item is new again or seen once again, no credit
+// has moved, and each source has the items that it had before.
+spec fn Search.has_same_finds(self, before: Search<Source, Item>) -> Bool {
+  @items() == before.items()
+    and every item: Item {
+      @times_seen(item) == before.times_seen(item) and @discoverer(item) == before.discoverer(item)
+    }
+    and every producer: Source {
+      every item: Item {
+        @has_produced(producer, item) == before.has_produced(producer, item)
+      }
+    }
+}
+
+// Says that every source but this one has the settings, draws and pause that it had before.
+spec fn Search.has_same_other_efforts(self, before: Search<Source, Item>, source: Source) -> Bool {
+  every other: Source {
+    other == source or identical(@efforts.get(other), before.efforts.get(other))
+  }
+}
+
+// Says that the effort's recent figures fit the totals in its tally.
 spec fn Effort.fits(self, tally: Tally) -> Bool {
   @window.recent_sightings <= tally.sightings
     and if @window.recent_history().size == @total_draws {
@@ -51,6 +73,7 @@ spec fn Effort.fits(self, tally: Tally) -> Bool {
     }
 }
 
+// Says that the window and the ledger agree on which of the source's finds are recent.
 spec fn is_in_step<Item: Key + Copy + Owned>(
   window: Window,
   ledger: Ledger<Item>,
