@@ -22,74 +22,14 @@ pub fn Search.record(
 
   claim if fails { identical(self, old self) }
 
-  // The draw and its cost are charged to this source alone.
-  claim if succeeds and (old @efforts).get(source) is some(before) {
-    @efforts.get(source) is some(after)
-      and after.min_draws == before.min_draws
-      and after.window.is_fading == before.window.is_fading
-      and after.is_paused == before.is_paused
-      and after.total_draws == before.total_draws + 1
-      and after.total_cost == before.total_cost + cost
-  }
-
-  claim @has_same_other_efforts(old self, source)
   claim @sources() == (old self).sources()
+  claim @has_same_other_efforts(old self, source)
 
-  // It joins the source's history, with just its own cost, sightings and discoveries.
-  claim if succeeds { @items() == (old self).items() + result }
-  claim if succeeds {
-    @history(source).last() is some(latest)
-      and identical(@history(source), (old self).history(source) + [latest])
-      and latest.cost == cost
-      and latest.sightings == without_repeats(items).size
-      and latest.found_from == (old self).items().size
-      and latest.found_until == @items().size
-  }
-
-  // Each item of the draw has been seen one more time, whichever source saw it before.
-  claim if succeeds {
-    every item: Item {
-      @times_seen(item) == (old self).times_seen(item) + Int(items.has(item))
-    }
-  }
-
-  // An item is returned once if it's new, and otherwise not at all.
-  claim if succeeds {
-    every item: Item {
-      result.count_of(item) == Int(items.has(item) and (old self).times_seen(item) == 0)
-    }
-  }
-
-  // They're returned in the order given.
-  claim if succeeds {
-    result == without_repeats(items).filter(item => (old self).times_seen(item) == 0)
-  }
-
-  // Each distinct item of the draw is one sighting, for this source alone.
-  claim if succeeds {
-    every at, producer in @sources() {
-      @report_at(at).sightings
-        == (old self).report_at(at).sightings
-          + if producer == source { without_repeats(items).size } else { 0 }
-    }
-  }
-
-  // This source gets the credit for those, and no earlier credit moves.
-  claim if succeeds {
-    every item: Item {
-      @discoverer(item) == if result.has(item) { some(source) } else { (old self).discoverer(item) }
-    }
-  }
-
-  // This source's items gain exactly those of the draw, and no other source's items change.
-  claim if succeeds {
-    every producer: Source {
-      every item: Item {
-        @has_produced(producer, item)
-          == ((old self).has_produced(producer, item) or (producer == source and items.has(item)))
-      }
-    }
-  }
+  // Each of these is spelled out below.
+  claim if succeeds { @has_charged(old self, source, cost) }
+  claim if succeeds { @has_added_to_history(old self, source, items, cost) }
+  claim if succeeds { @has_counted(old self, source, items) }
+  claim if succeeds { @has_discovered(old self, source, items, result) }
 
   at = @position(source)
   edit effort = @efforts.value_at(at)
@@ -123,4 +63,78 @@ pub fn Search.record(
   }
 
   discoveries
+}
+
+// Says that the draw and its cost were charged to the source, whose settings and pause are the
+// same.
+spec fn Search.has_charged(self, before: Search<Source, Item>, source: Source, cost: F64) -> Bool {
+  before.efforts.get(source) is some(earlier)
+    and @efforts.get(source) is some(effort)
+    and effort.min_draws == earlier.min_draws
+    and effort.window.is_fading == earlier.window.is_fading
+    and effort.is_paused == earlier.is_paused
+    and effort.total_draws == earlier.total_draws + 1
+    and effort.total_cost == earlier.total_cost + cost
+}
+
+// Says that the draw joined the source's history, with just its own cost, sightings and
+// discoveries.
+spec fn Search.has_added_to_history(
+  self,
+  before: Search<Source, Item>,
+  source: Source,
+  items: [Item],
+  cost: F64,
+) -> Bool {
+  @history(source).last() is some(latest)
+    and identical(@history(source), before.history(source) + [latest])
+    and latest.cost == cost
+    and latest.sightings == without_repeats(items).size
+    and latest.found_from == before.items().size
+    and latest.found_until == @items().size
+}
+
+// Says that each distinct item of the draw has been seen one more time, whichever source saw it
+// before. It's one sighting for this source alone, and is now among this source's items. No other
+// item's count changes, and nor do any other source's items.
+spec fn Search.has_counted(
+  self,
+  before: Search<Source, Item>,
+  source: Source,
+  items: [Item],
+) -> Bool {
+  every item: Item {
+    @times_seen(item) == before.times_seen(item) + Int(items.has(item))
+  }
+    and every at, producer in @sources() {
+      @report_at(at).sightings
+        == before.report_at(at).sightings
+          + if producer == source { without_repeats(items).size } else { 0 }
+    }
+    and every producer: Source {
+      every item: Item {
+        @has_produced(producer, item)
+          == (before.has_produced(producer, item) or (producer == source and items.has(item)))
+      }
+    }
+}
+
+// Says that the discoveries are just the draw's new items, each once and in the order given. They
+// follow the earlier ones, this source gets the credit for them, and no earlier credit moves.
+spec fn Search.has_discovered(
+  self,
+  before: Search<Source, Item>,
+  source: Source,
+  items: [Item],
+  discoveries: [Item],
+) -> Bool {
+  every item: Item {
+    discoveries.count_of(item) == Int(items.has(item) and before.times_seen(item) == 0)
+  }
+    and discoveries == without_repeats(items).filter(item => before.times_seen(item) == 0)
+    and @items() == before.items() + discoveries
+    and every item: Item {
+      @discoverer(item)
+        == if discoveries.has(item) { some(source) } else { before.discoverer(item) }
+    }
 }
