@@ -53,13 +53,15 @@ pub fn Search.advice(self) -> Advice<Source> {
     }
   }
 
-  at = @least_drawn_below_minimum() else @most_promising() else {
-    return if @has_paused_work() { :wait } else { :stop }
+  at = @least_drawn_due() else @most_promising() else {
+    return if @is_worth_waiting() { :wait } else { :stop }
   }
 
   :draw(@efforts.key_at(at))
 }
 
+// These two state the rule from the reports alone. They check choosing.stet, so they mustn't use
+// its functions, however alike they look.
 spec fn Search.is_spent(self, at: Size) -> Bool {
   require at < @efforts.size
 

@@ -23,5 +23,3 @@ fn Effort.add(edit self, draw: DrawSummary) -> DrawSummary? {
   @total_cost += draw.cost
   @window.add(draw)
 }
-
-fn Effort.is_short(self) -> Bool { @window.draws_since_fresh_start < @min_draws }
