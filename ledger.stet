@@ -115,7 +115,7 @@ pub fn Ledger.fresh_start(edit self, source: Size) {
 
 // Makes the discoveries of the source's oldest recent draw stop being recent. They're at the
 // positions from `from` up to `until`. Each item fades at most once, which pays for this recount.
-// If this were `pub`, each user's release would have to prove its `proved require` again.
+// This can't be `pub`, and proved.stet says why.
 internal fn Ledger.fade(edit self, source: Size, from: Size, until: Size) {
   require source < @tallies.size, until <= @entries.size
   proved require @tallies[source].recent_from <= from <= until

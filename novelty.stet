@@ -1,8 +1,7 @@
 // Directs effort among sources by each one's chance of yielding something never seen before, and
 // says when further searching has stopped being worthwhile.
 
-// The line `must only panic explicitly` is in proved.stet. Here, it would have each user's release
-// check the guards again for their own types, which fails for those that follow from claims.
+// This file can't have a `must` line. proved.stet says why.
 pub module
 
 import ./estimate { Optimism, min_cost }

@@ -73,7 +73,7 @@ pub spec fn Window.can_add(self, draw: DrawSummary) -> Bool {
 }
 
 // Adds a draw, and returns the one that has stopped being recent, if any has.
-// If this were `pub`, each user's release would have to prove its `proved require` again.
+// This can't be `pub`, and proved.stet says why.
 internal fn Window.add(edit self, draw: DrawSummary) -> DrawSummary? {
   proved require @can_add(draw)
 

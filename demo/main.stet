@@ -1,6 +1,8 @@
 // A beetle survey of four habitats. It goes on until no habitat is likely to give one new species
 // for ten hours of trapping.
 
+// The package's proofs for this demo's types rely on this line, as proved.stet explains. A program
+// of your own doesn't need it.
 must only panic explicitly
 
 import novelty { Search }
