@@ -1,0 +1,3 @@
+type Item = Int
+
+fn item(letter: Char) -> Item { Int(letter) }

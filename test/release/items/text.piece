@@ -1,0 +1,3 @@
+type Item = Text
+
+fn item(letter: Char) -> Item { "{letter}" }

@@ -1,0 +1,3 @@
+type Item = leaf(Char) | branch(List<Item>)
+
+fn item(letter: Char) -> Item { :branch([:leaf(letter)]) }

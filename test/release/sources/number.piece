@@ -1,0 +1,3 @@
+type Source = Int
+
+fn source(letter: Char) -> Source { Int(letter) }

@@ -1,0 +1,3 @@
+type Source = Text
+
+fn source(letter: Char) -> Source { "{letter}" }

@@ -1,0 +1,3 @@
+type Source = (Bool, List<Text?>)
+
+fn source(letter: Char) -> Source { (true, [none, "{letter}"]) }
