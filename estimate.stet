@@ -14,6 +14,9 @@ pub type Optimism = F64 where 0.0 <= it <= max_optimism
 
 // Returns the chance that a source's next sighting is new, or none if it hasn't had any.
 pub fn chance_of_new(seen_once: Int, sightings: Int) -> F64? {
+  // So it isn't NaN, which a report needs to show that its chance equals the formula.
+  claim if seen_once >= 0 and sightings > 0 { result is some(chance) and chance >= 0.0 }
+
   if sightings == 0 { return none }
   F64(seen_once) / F64(sightings)
 }

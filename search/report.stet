@@ -161,9 +161,6 @@ fn Search.report_at(self, at: Size) -> Report {
     seen_once: tally.recent_seen_once,
   }
 
-  // The chance isn't NaN, so it equals its formula.
-  prove if recent.sightings != 0 { not (F64(recent.seen_once) / F64(recent.sightings)).is_nan() }
-
   Report {
     min_draws: effort.min_draws,
     draws: effort.total_draws,

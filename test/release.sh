@@ -18,8 +18,9 @@ check_programs() {
   release_without_claim numbers_and_record  number  beetle
   release_without_claim nested              tuple   tree
 
-  # This prints the same. It has a claim of its own, so it does prove some of the package's again.
-  release_every_call    with_a_claim        variant beetle claim_on_advice.piece
+  # These print the same. Each has a claim of its own, so it does prove some of the package's again.
+  release_every_call    claim_on_advice     variant beetle claim_on_advice.piece
+  release_every_call    claim_on_record     text    text   claim_on_record.piece
 }
 
 # A call that's added to the package has to be added to every_call.piece too, and to proved.stet.
