@@ -5,10 +5,13 @@
 set -eu
 
 check_programs() {
-  readme_example 1 | release dice
+  # The first example prints what README.md shows, both by its own steps and once it's released.
+  expect_same "$(follow_readme)" "$(readme_block text 1)"
+  readme_block stet 1 | release dice
+  expect_same "$(printed dice)" "$(readme_block text 1)"
   expect_same "$(printed dice | tail -n 1)" "97 faces were found, and 5 came up on both dice."
 
-  readme_example 2 | release marsh
+  readme_block stet 2 | release marsh
   expect_same "$(printed marsh)" "Only the marsh is left, so come back when it has drained."
 
   # Each of these prints every_call.expected, and proves none of the package's claims.
@@ -65,8 +68,19 @@ printed() {
   cat "$work/$1/printed"
 }
 
-readme_example() {
-  awk -v wanted="$1" '/^```/ { on = /stet/ && ++count == wanted; next } on' README.md
+# Takes the steps of README.md's first example, from an empty folder.
+follow_readme() (
+  mkdir "$work/newcomer"
+  cd "$work/newcomer"
+  eval "$(readme_block sh 1 | sed 's/DIR/"$package"/')" > "$work/newcomer.log" 2>&1
+  readme_block stet 1 > src/main.stet
+  stet run
+)
+
+# Prints the block of README.md that's number $2 among those in the language $1.
+readme_block() {
+  awk -v fence="\`\`\`$1" -v wanted="$2" \
+    '/^```/ { on = $0 == fence && ++count == wanted; next } on' "$package/README.md"
 }
 
 expect_same() {
