@@ -17,8 +17,8 @@
 //
 // A program that has claims of its own still proves some of the package's again, for its own types.
 //
-// The package's own release passes even if all this is broken. test/release.sh is what checks it,
-// by releasing programs from new projects. It also fails if `make_every_call` leaves out a call.
+// The package's own release can't show that all this works. test/release.sh is what checks it, by
+// releasing programs from new projects. It also fails if `make_every_call` leaves out a call.
 
 must only panic explicitly
 
